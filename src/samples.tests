@@ -1,0 +1,5 @@
+// Helpers that several modules' tests share.
+
+import time { Date }
+
+pub fn day(text: Str) -> Date { Date.parse(text) else panic("a test has a wrong date") }
