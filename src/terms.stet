@@ -1,0 +1,75 @@
+// A set of payment terms, and the payments that it makes for a period's total.
+
+import time { Date }
+import ./bank { Calendar, Shift, is_bank_day }
+import ./old_routine { OldCode }
+import ./periods { Closings, Period, falls_on }
+
+pub data Terms {
+  name: Text,
+  suppliers: List<Text> = [],
+  closings: Closings,
+  shift: Shift,
+  split: Split? = none,
+  old_code: OldCode? = none,  // What the clerks gave the old routine for these terms.
+}
+
+pub type Threshold = Int where it >= 0
+pub type Percent = Int where 1 <= it <= 99
+pub type ExtraMonths = Size where it >= 1
+
+// If a period's total is above the threshold, a part of it is held back and paid later.
+pub data Split { above_yen: Threshold, percent: Percent, extra_months: ExtraMonths }
+
+// `agreed` is the day that the terms name, and `date` is the bank day on which it's paid.
+pub data PayDay { agreed: Date, date: Date }
+pub data Payment { yen: Int, day: PayDay }
+
+// A fraction of a yen isn't held back, so it goes to the supplier with the first part.
+fn Split.held_back(self, total: Int) -> Int {
+  claim result == if total > @above_yen { total * @percent / 100 } else { 0 }
+
+  if total <= @above_yen { return 0 }
+  total / 100 * @percent + total % 100 * @percent / 100  // This order can't overflow.
+}
+
+pub fn Terms.pay_day(self, calendar: Calendar, period: Period, extra_months: Size = 0) -> PayDay {
+  agreed = period.agreed_pay_day(extra_months)
+  PayDay { agreed, date: calendar.pay_day(agreed, @shift, period.closes) }
+}
+
+pub fn Terms.payments(self, calendar: Calendar, period: Period, total: Int) -> List<Payment> {
+  proved require falls_on(period.closing.day, period.closes)
+
+  claim if succeeds { result.sum(payment => payment.yen) == total }
+  claim if succeeds {
+    every payment in result {
+      is_bank_day(calendar, payment.day.date) and period.closes <= payment.day.date
+    }
+  }
+
+  // Only a large total is split. Then both parts are real payments, in the agreed order.
+  claim if succeeds {
+    if @split is some(split) and total > split.above_yen and total * split.percent >= 100 {
+      result.size == 2
+        and result[1].yen == total * split.percent / 100
+        and result[0].yen > 0
+        and result[1].yen > 0
+        and result[0].day.date <= result[1].day.date
+    } else {
+      result.size == 1
+    }
+  }
+
+  if @split is some(split) {
+    held_back = split.held_back(total)
+    if held_back > 0 {
+      return [
+        Payment { yen: total - held_back, day: @pay_day(calendar, period) },
+        Payment { yen: held_back, day: @pay_day(calendar, period, split.extra_months) },
+      ]
+    }
+  }
+
+  [Payment { yen: total, day: @pay_day(calendar, period) }]
+}
