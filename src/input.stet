@@ -1,0 +1,40 @@
+// What the readers of the input files have in common.
+
+import unicode
+
+pub data BadLine { line: Int, message: Text }
+
+// What's wrong with a line, before the reader has added its number.
+pub data Mistake { message: Text }
+
+pub fn name(text: Str) -> Text {
+  trimmed = unicode.trim(text)
+  if trimmed.is_empty() { fail Mistake { message: "a name is missing" } }
+  if trimmed.chars.any(char => char.is_unsafe_to_print()) {
+    fail Mistake { message: "a name can't have a tab, a line break or another control character" }
+  }
+
+  trimmed
+}
+
+// Reads whole yen, such as -500 or 1,200,000. Commas have to be in the right places, since
+// 1,20 is more likely a slip than 120.
+pub fn yen(text: Str) -> Int {
+  if text.replace(",", "").to_int() is some(amount)
+      and (not text.has(',') or text == amount.with_commas()) {
+    return amount
+  }
+
+  fail Mistake { message: "\"{text}\" isn't a whole number of yen" }
+}
+
+expect name("\u{3000}青木 鉄鋼 ") == "青木 鉄鋼"
+expect yen("1,200,000") == 1_200_000 and yen("1200000") == 1_200_000 and yen("-1,500") == -1500
+
+test "a name is one visible line" {
+  expect name(each("", " ", "a\nb", "a\tb")) fails Mistake { .. }
+}
+
+test "an amount is whole yen" {
+  expect yen(each("", "1.5", "1,20", ",120", "1e3", "9223372036854775808")) fails Mistake { .. }
+}
