@@ -7,6 +7,17 @@ pub data BadLine { line: Int, message: Text }
 // What's wrong with a line, before the reader has added its number.
 pub data Mistake { message: Text }
 
+// Passes each line to `handle`, with its number, unless it's blank or a comment.
+pub fn each_line(text: Str, handle: fn(Int, Str) fails Mistake) {
+  for index, line in text.lines() {
+    trimmed = unicode.trim(line)
+    if trimmed.is_empty() or trimmed.starts_with("#") { continue }
+    handle(index + 1, trimmed) catch mistake {
+      fail BadLine { line: index + 1, message: mistake.message }
+    }
+  }
+}
+
 pub fn name(text: Str) -> Text {
   trimmed = unicode.trim(text)
   if trimmed.is_empty() { fail Mistake { message: "a name is missing" } }
@@ -15,6 +26,14 @@ pub fn name(text: Str) -> Text {
   }
 
   trimmed
+}
+
+// Notes the line that a name is on, and fails if an earlier line had it.
+pub fn note_once(edit lines: Map<Text, Int>, given: Str, line: Int) {
+  first = lines.get_or_insert(unicode.name_key(given), line)
+  if first != line {
+    fail Mistake { message: "\"{given}\" is already on line {first}" }
+  }
 }
 
 // Reads whole yen, such as -500 or 1,200,000. Commas have to be in the right places, since
