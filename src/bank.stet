@@ -1,12 +1,25 @@
 // The days on which the bank is open, and how a payment moves off the others.
 
 import time { Date }
+import ./input
 import ./periods { OutOfCalendar }
 
 // The bank is closed on these holidays, and on Saturdays and Sundays.
 pub data Calendar { holidays: Set<Date> }
 
 pub type Shift = earlier | later
+
+// Each line has a date, which a space or a comma and the holiday's name may follow.
+pub fn Calendar.parse(text: Str) -> Calendar {
+  var holidays = Set<Date>()
+  input.each_line(text, (_, line) => {
+    (first_word, _) = line.cut(' ')
+    (date, _) = first_word.cut(',')
+    holidays.add(input.date(date))
+  })
+
+  Calendar { holidays }
+}
 
 fn Calendar.is_open(self, date: Date) -> Bool { date.weekday() <= 5 and not @holidays.has(date) }
 

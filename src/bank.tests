@@ -29,3 +29,14 @@ test "a payment can't move out of the calendar" {
   expect Calendar { holidays: Set.of([last]) }.pay_day(last, :later, last) fails OutOfCalendar {}
   expect paid_on("0000-01-01", :earlier, closes: "0000-01-01") == "0000-01-03"
 }
+
+test "a list of holidays may have names, comments and repeats, in any order" {
+  text = "# Ours\n2027-01-01 New Year's Day\r\n\n2026-12-31\n2027-01-01,元日"
+  expect Calendar.parse(text) == new_year()
+}
+
+test "a holiday that isn't a date is refused" {
+  expect Calendar.parse(
+    "2027-01-01\n{each("2027-02-30", "2027/1/1", "2027-01-011")}"
+  ) fails input.BadLine { line: 2, .. }
+}

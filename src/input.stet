@@ -1,5 +1,7 @@
 // What the readers of the input files have in common.
 
+import csv
+import time { Date }
 import unicode
 
 pub data BadLine { line: Int, message: Text }
@@ -16,6 +18,31 @@ pub fn each_line(text: Str, handle: fn(Int, Str) fails Mistake) {
       fail BadLine { line: index + 1, message: mistake.message }
     }
   }
+}
+
+// Passes each row of a CSV file to `handle`: its line, and its cells in the order of `columns`.
+// The file may have other columns too.
+pub fn each_row(text: Str, columns: [Str], handle: fn(Int, [Str]) fails Mistake) {
+  {
+    var reader = csv.named_reader(text, ',')
+    positions = columns.map(
+      column => reader.names.find_where(found => found == column)
+        else fail BadLine { line: 1, message: "there's no column named {column}" }
+    )
+
+    while reader.next() {
+      if reader.row.all(cell => cell.is_blank()) { continue }  // Spreadsheets leave such rows.
+      handle(reader.line, positions.map(at => unicode.trim(reader.row[at]))) catch mistake {
+        fail BadLine { line: reader.line, message: mistake.message }
+      }
+    }
+  } catch csv.ParseError(e) {
+    fail BadLine { line: e.line, message: "{e.kind.message()}" }
+  }
+}
+
+pub fn date(text: Str) -> Date {
+  Date.parse(text) else fail Mistake { message: "\"{text}\" isn't a date like 2027-01-31" }
 }
 
 pub fn name(text: Str) -> Text {
