@@ -1,12 +1,26 @@
 // Reads a CSV file of invoices, and sorts them into an account for each supplier.
 
 import unicode
+import ./bank { Calendar }
 import ./input { Mistake }
-import ./statements { Invoice }
+import ./periods { OutOfCalendar }
+import ./report { Refusal }
+import ./statements { Invoice, Statement, TotalTooLarge }
 import ./terms { Terms }
 
 // The invoices are in the order of their dates.
 pub data Account { supplier: Str, terms: read Terms, invoices: List<Invoice> = [] }
+
+pub fn Account.statements(self, calendar: Calendar) -> List<Statement> {
+  statements.statements(@terms, calendar, @invoices) catch e {
+    fail match e {
+      OutOfCalendar(_) => report.out_of_calendar(@supplier)
+      TotalTooLarge(total) => Refusal {
+        message: "{@supplier}: the total that closes on {total.closes} is too large",
+      }
+    }
+  }
+}
 
 // Returns an account for every supplier in the terms, in their order.
 pub fn parse(text: Str, all_terms: [Terms]) -> List<Account> {

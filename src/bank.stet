@@ -21,6 +21,12 @@ pub fn Calendar.parse(text: Str) -> Calendar {
   Calendar { holidays }
 }
 
+// Returns those of `years` that have no holiday. Every year has some, so the list has run out.
+pub fn Calendar.unlisted_years(self, years: Set<Int>) -> List<Int> {
+  listed = Set.of(@holidays.map(date => Int(date.year)))
+  years.difference(listed).keys().sorted()
+}
+
 fn Calendar.is_open(self, date: Date) -> Bool { date.weekday() <= 5 and not @holidays.has(date) }
 
 // Returns the bank day on which a payment is made. It never moves back past `closes`, the end of

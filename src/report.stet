@@ -1,0 +1,20 @@
+// What a command prints.
+
+import ./terms { PayDay }
+
+pub data Report {
+  text: Text = "",
+  pay_years: Set<Int> = Set(),  // The report is only right if these years' holidays are listed.
+}
+
+pub fn Report.rely_on(edit self, day: PayDay) {
+  @pay_years.add(day.agreed.year)
+  @pay_years.add(day.date.year)
+}
+
+// Why a command gives no report.
+pub data Refusal { message: Text }
+
+pub fn out_of_calendar(whose: Str) -> Refusal {
+  Refusal { message: "{whose}: a payment would fall after the year 9999" }
+}
