@@ -5,15 +5,22 @@ import cli
 import io
 import system
 import ./accounts
-import ./bank { Calendar }
+import ./bank { Calendar, Shift }
 import ./input { BadLine }
 import ./report { Refusal, Report }
+import ./rewrite { rewrite }
 import ./schedule { schedule }
 import ./terms_file
 
 // Works out when suppliers are paid, and where the clerks' old routine got that wrong.
 type Command =
+  | rewrite(Codes)   // print the old digits as declared terms
   | schedule(Books)  // list the payments for a file of invoices
+
+data Codes {
+  codes: cli.File,               // CSV with the columns supplier and code
+  on_holiday: Shift = :earlier,  // which way a payment moves off a bank holiday
+}
 
 data Books {
   terms: cli.File,     // the declared terms
@@ -22,6 +29,8 @@ data Books {
 }
 
 Command is cli.Cli
+
+Codes is cli.Cli { codes as "CODES", on_holiday as "--on-holiday" }
 
 Books is cli.Cli {
   terms as "TERMS", invoices as "INVOICES", holidays as "--holidays FILE"
@@ -66,6 +75,8 @@ fn run_on_books(
 
 fn run(command: Command) -> Text {
   match command {
+    :rewrite(options) =>
+      terms_file.print(load(options.codes, text => rewrite(text, options.on_holiday)))
     :schedule(books) => run_on_books(books, schedule)
   }
 }

@@ -1,12 +1,14 @@
 // These tests run the real main on a simulated machine, which has the files in sample/.
 import server/scenarios { CommandResult, run_command, start_command, write_file }
 
+const sample_codes: [u8] = embed "../sample/codes.csv"
 const sample_terms: [u8] = embed "../sample/terms.txt"
 const sample_invoices: [u8] = embed "../sample/invoices.csv"
 const sample_holidays: [u8] = embed "../sample/holidays.txt"
 
 fn with_samples(scene: fn()) {
   scenarios.run(main, autostart: false, () => {
+    write_file("codes", sample_codes)
     write_file("terms", sample_terms)
     write_file("invoices", sample_invoices)
     write_file("holidays", sample_holidays)
@@ -22,6 +24,32 @@ fn refused(message: Str) -> CommandResult {
 
 fn write_invoices(rows: Str) {
   write_file("invoices", "supplier,invoice,date,yen\n{rows}\n")
+}
+
+test "rewrite prints a set of terms for each code" with scenarios {
+  with_samples(() => {
+    expect run_command("rewrite codes") == printed("""
+      terms Code 20130
+        close on day 20, pay 1 month later at month end
+        on a bank holiday, pay earlier
+        old code 20130
+        supplier Aoki Steel
+        supplier 千葉製紙
+
+      terms Code 30125
+        close at month end, pay 1 month later on day 25
+        on a bank holiday, pay earlier
+        old code 30125
+        supplier Doi Textiles
+
+      terms Code 30120
+        close at month end, pay 1 month later on day 20
+        on a bank holiday, pay earlier
+        old code 30120
+        supplier Endo Foods
+      """)
+    expect run_command("rewrite codes --on-holiday later").stdout.count("holiday, pay later") == 3
+  })
 }
 
 const schedule_command = "schedule terms invoices --holidays holidays"

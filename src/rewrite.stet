@@ -1,0 +1,38 @@
+// Rewrites the old routine's digits as declared terms.
+
+import ./bank { Shift }
+import ./input { Mistake }
+import ./old_routine { OldCode, OldDay }
+import ./periods { Closing, DayOfMonth }
+import ./steps
+import ./terms { Terms }
+
+// Reads a CSV file of suppliers and their codes. Suppliers with the same code share their terms.
+pub fn rewrite(text: Str, shift: Shift) -> List<Terms> {
+  var by_code = Map<OldCode, Terms>(), supplier_lines = Map<Text, Int>()
+  input.each_row(text, ["supplier", "code"], (line, cells) => {
+    supplier = input.name(cells[0])
+    input.note_once(edit supplier_lines, supplier, line)
+    code = steps.parse_old_code(cells[1])
+    terms = terms_of(code, shift) else fail Mistake { message: "{code} would pay before it closes" }
+    by_code.get_or_insert(code, terms).suppliers.push(supplier)
+  })
+
+  by_code.values()
+}
+
+// Returns none if the code pays before it closes.
+pub fn terms_of(code: OldCode, shift: Shift) -> Terms? {
+  if code.months_later == 0 and code.pay_day < code.closing_day { return none }
+  closing = Closing {
+    day: meaning(code.closing_day),
+    months_later: code.months_later,
+    pay_day: meaning(code.pay_day),
+  }
+
+  Terms { name: "Code {code}", closings: [closing], shift, old_code: code }
+}
+
+fn meaning(day: OldDay) -> DayOfMonth {
+  if day == old_routine.month_end { periods.month_end } else { day }
+}
