@@ -32,6 +32,9 @@ pub fn OldCode.parse(text: Str) -> OldCode? {
   }
 }
 
+// The code's 30 may stand for the 30th or for the end of the month.
+pub fn OldCode.closes_on(self, day: Int) -> Bool { @closing_day == min(day, month_end) }
+
 fn OldCode.number(self) -> Int { @closing_day * 1000 + @months_later * 100 + @pay_day }
 
 // One of the routine's answers. It can't be a Date, since it may be February 30.
@@ -41,6 +44,10 @@ OldDate is Shown {
   fn text(self) -> Text {
     "{@year.zero_pad(4)}-{@month.zero_pad(2)}-{@day.zero_pad(2)}"
   }
+}
+
+pub fn OldDate.equals(self, date: Date) -> Bool {
+  @year == date.year and @month == date.month and @day == date.day
 }
 
 // Asks the routine on which day it pays an invoice of each date.
