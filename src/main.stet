@@ -4,8 +4,10 @@
 import cli
 import io
 import system
+import time { Year }
 import ./accounts
 import ./bank { Calendar, Shift }
+import ./compare { compare, every_date }
 import ./input { BadLine }
 import ./report { Refusal, Report }
 import ./rewrite { rewrite }
@@ -14,8 +16,9 @@ import ./terms_file
 
 // Works out when suppliers are paid, and where the clerks' old routine got that wrong.
 type Command =
-  | rewrite(Codes)   // print the old digits as declared terms
-  | schedule(Books)  // list the payments for a file of invoices
+  | rewrite(Codes)       // print the old digits as declared terms
+  | schedule(Books)      // list the payments for a file of invoices
+  | compare(Comparison)  // compare the old routine with the terms on every date of some years
 
 data Codes {
   codes: cli.File,               // CSV with the columns supplier and code
@@ -28,12 +31,24 @@ data Books {
   holidays: cli.File,  // the bank holidays, one date on each line
 }
 
+data Comparison {
+  terms: cli.File,     // the declared terms
+  holidays: cli.File,  // the bank holidays, one date on each line
+  from: Year,          // the first year of invoice dates
+  to: Year,            // the last year
+  all: Bool,           // list every run of dates, and not just the first few for each cause
+} where from <= to, "--from is after --to"
+
 Command is cli.Cli
 
 Codes is cli.Cli { codes as "CODES", on_holiday as "--on-holiday" }
 
 Books is cli.Cli {
   terms as "TERMS", invoices as "INVOICES", holidays as "--holidays FILE"
+}
+
+Comparison is cli.Cli {
+  terms as "TERMS", holidays as "--holidays FILE", from as "--from YEAR", to as "--to YEAR"
 }
 
 fn read(file: cli.File) -> Text {
@@ -73,11 +88,18 @@ fn run_on_books(
   with_holidays(books.holidays, calendar => make(all_accounts, calendar))
 }
 
+fn run_comparison(options: Comparison) -> Text {
+  all_terms = load(options.terms, terms_file.parse)
+  dates = every_date(options.from, options.to)
+  with_holidays(options.holidays, calendar => compare(all_terms, calendar, dates, options.all))
+}
+
 fn run(command: Command) -> Text {
   match command {
     :rewrite(options) =>
       terms_file.print(load(options.codes, text => rewrite(text, options.on_holiday)))
     :schedule(books) => run_on_books(books, schedule)
+    :compare(options) => run_comparison(options)
   }
 }
 

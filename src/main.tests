@@ -101,6 +101,23 @@ test "invoices that can't be paid are refused" with scenarios {
   })
 }
 
+test "compare covers whole years" with scenarios {
+  with_samples(() => {
+    command = "compare terms --holidays holidays"
+    brief = run_command("{command} --from 2027 --to 2028")
+    expect brief.exit_code == 0 and brief.stderr == ""
+    expect brief.stdout.count("of 731 invoice dates differ") == 3
+    expect brief.stdout.contains("missed the month-end closing: 14 dates")
+    expect brief.stdout.contains("more runs")
+    expect not run_command("{command} --from 2027 --to 2028 --all").stdout.contains("more runs")
+
+    expect run_command("{command} --from 2030 --to 2031").stderr.contains("listed in 2031, 2032,")
+    expect run_command("{command} --from 2028 --to 2027").stderr.contains("--from is after --to")
+    expect run_command("{command} --from 9999 --to 9999")
+      == refused("Twentieth: a payment would fall after the year 9999")
+  })
+}
+
 test "a mistake in a file is named by its file and line" with scenarios {
   with_samples(() => {
     expect run_command("schedule missing invoices --holidays holidays")

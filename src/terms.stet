@@ -25,6 +25,12 @@ pub data Split { above_yen: Threshold, percent: Percent, extra_months: ExtraMont
 pub data PayDay { agreed: Date, date: Date }
 pub data Payment { yen: Int, day: PayDay }
 
+PayDay is Shown {
+  fn text(self) -> Text {
+    if @date == @agreed { "{@date}" } else { "{@date} (moved from {@agreed})" }
+  }
+}
+
 // A fraction of a yen isn't held back, so it goes to the supplier with the first part.
 fn Split.held_back(self, total: Int) -> Int {
   claim result == if total > @above_yen { total * @percent / 100 } else { 0 }

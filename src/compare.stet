@@ -1,0 +1,87 @@
+// Compares every invoice date of several years, and groups the differences by terms and cause.
+
+import time { Date, Year }
+import ./bank { Calendar }
+import ./findings { Cause, Finding, findings }
+import ./old_routine { OldCode }
+import ./report { Report, out_of_calendar }
+import ./terms { Terms }
+
+// How many runs of dates are shown for each cause, unless all of them are asked for.
+const examples = 3
+
+// Invoice dates in a row that have the same answers and the same cause.
+type Run { first: Finding, last_date: Date }
+
+pub fn every_date(from: Year, to: Year) -> List<Date> {
+  claim every date: Date { result.has(date) == (from <= date.year <= to) }
+
+  Date { year: from, month: 1, day: 1 }.through(Date { year: to, month: 12, day: 31 })
+}
+
+pub fn compare(all_terms: [Terms], calendar: Calendar, dates: [Date], show_all: Bool) -> Report {
+  var report = Report {}
+  for terms in all_terms {
+    if not report.text.is_empty() { report.text.add("\n") }
+    code = terms.old_code else {
+      report.text.add("{terms.name}: no old code to compare with\n")
+      continue
+    }
+
+    found = findings(terms, code, calendar, dates) catch _ { fail out_of_calendar(terms.name) }
+    for finding in found { report.rely_on(finding.new_day) }
+    report.text.add(section(terms, code, found, show_all))
+  }
+
+  report
+}
+
+fn section(terms: Terms, code: OldCode, found: [Finding], show_all: Bool) -> Text {
+  differing = found.count(finding => finding.cause is not none)
+  var text = "{terms.name} (old code {code}): {differing.with_commas()} of {found.size.with_commas()} invoice dates differ\n"
+  for cause in Cause.all {
+    with_cause = found.filter(finding => finding.cause == cause)
+    if with_cause.is_empty() { continue }
+    text.add("  {cause.description}: {with_cause.size.with_noun("date")}\n")
+
+    runs = runs_of(with_cause)
+    shown = if show_all { runs[..] } else { runs.first_items(examples) }
+    for run in shown { text.add("    {run.text()}\n") }
+    if shown.size < runs.size {
+      text.add("    and {(runs.size - shown.size).with_noun("more run")}\n")
+    }
+  }
+
+  if terms.split is some(split) {
+    text.add(
+      "  Totals above {split.above_yen.with_commas()} yen are also split now, whatever their dates.\n"
+    )
+  }
+
+  text
+}
+
+fn runs_of(found: [Finding]) -> List<Run> {
+  var runs = List<Run>()
+  for finding in found {
+    if runs.last() is some(run) and run.is_continued_by(finding) {
+      runs[runs.size - 1].last_date = finding.invoice_date
+    } else {
+      runs.push(Run { first: finding, last_date: finding.invoice_date })
+    }
+  }
+
+  runs
+}
+
+fn Run.is_continued_by(self, next: Finding) -> Bool {
+  time.days_between(@last_date, next.invoice_date) == 1
+    and next.old_day == @first.old_day
+    and next.new_day == @first.new_day
+}
+
+fn Run.text(self) -> Text {
+  from = @first.invoice_date
+  dates = if from == @last_date { "{from}" } else { "{from} to {@last_date}" }
+  "{dates.pad_end(24)}  old {@first.old_day}  new {@first.new_day}"
+}
