@@ -32,7 +32,7 @@ test "differences are grouped by terms, and then by cause" {
         2027-02-01 to 2027-02-28  old 2027-03-30  new 2027-03-31
         2027-04-01 to 2027-04-30  old 2027-05-30  new 2027-05-31
         2027-07-01 to 2027-07-30  old 2027-08-30  new 2027-08-31
-      dated the 31st, and missed the month-end closing: 5 dates
+      dated the 31st and missed the month-end closing: 5 dates
         2027-01-31                old 2027-03-30  new 2027-02-26 (moved from 2027-02-28)
         2027-03-31                old 2027-05-30  new 2027-04-29 (moved from 2027-04-30)
         2027-05-31                old 2027-07-30  new 2027-06-30

@@ -11,7 +11,7 @@ pub table Cause  | description: Str {
   holiday        | "due on a bank holiday or a weekend"
   no_such_day    | "due on a day that February doesn't have"
   thirtieth      | "due on the 30th of a 31-day month"
-  missed_closing | "dated the 31st, and missed the month-end closing"
+  missed_closing | "dated the 31st and missed the month-end closing"
   other_closing  | "in a closing that the old code has no room for"
   other_terms    | "the old code doesn't match the terms"
 }

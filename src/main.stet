@@ -6,6 +6,7 @@ import io
 import system
 import time { Year }
 import ./accounts
+import ./audit { audit }
 import ./bank { Calendar, Shift }
 import ./compare { compare, every_date }
 import ./input { BadLine }
@@ -19,6 +20,7 @@ type Command =
   | rewrite(Codes)       // print the old digits as declared terms
   | schedule(Books)      // list the payments for a file of invoices
   | compare(Comparison)  // compare the old routine with the terms on every date of some years
+  | audit(Books)         // list the invoices that the old routine pays wrongly
 
 data Codes {
   codes: cli.File,               // CSV with the columns supplier and code
@@ -100,6 +102,7 @@ fn run(command: Command) -> Text {
       terms_file.print(load(options.codes, text => rewrite(text, options.on_holiday)))
     :schedule(books) => run_on_books(books, schedule)
     :compare(options) => run_comparison(options)
+    :audit(books) => run_on_books(books, audit)
   }
 }
 

@@ -118,6 +118,36 @@ test "compare covers whole years" with scenarios {
   })
 }
 
+test "audit lists the invoices that the old routine pays wrongly, and no others" with scenarios {
+  with_samples(() => {
+    expect run_command("audit terms invoices --holidays holidays") == printed("""
+      \u{feff}terms,cause,supplier,invoice,date,yen,old_day,new_day,second_part
+      Twentieth,due on a day that February doesn't have,Aoki Steel,A-101,2027-01-08,820000,2027-02-30,2027-02-26,2027-04-30
+      Twentieth,due on a day that February doesn't have,Aoki Steel,A-102,2027-01-20,430001,2027-02-30,2027-02-26,2027-04-30
+      Twentieth,due on the 30th of a 31-day month,Aoki Steel,A-103,2027-02-01,96800,2027-03-30,2027-03-31,
+      Month end,due on a bank holiday or a weekend,Doi Textiles,D-34,2027-06-10,64000,2027-07-25,2027-07-26,
+      Month end,dated the 31st and missed the month-end closing,Doi Textiles,D-31,2027-03-31,275000,2027-05-25,2027-04-26,
+      Twice a month,in a closing that the old code has no room for,Endo Foods,E-5,2027-04-09,33000,2027-05-20,2027-04-30,
+      """)
+  })
+}
+
+test "audit lists a split total even if its first part is on the old day" with scenarios {
+  with_samples(() => {
+    write_invoices("Aoki Steel,A-1,2027-03-01,1000001\n千葉製紙,C-1,2027-03-01,1000000")
+    expect run_command("audit terms invoices --holidays holidays").stdout.lines()[1..] == [
+      "Twentieth,paid at once though the total is split,Aoki Steel,A-1,2027-03-01,1000001,2027-04-30,2027-04-30,2027-06-30",
+    ]
+  })
+}
+
+test "audit leaves out suppliers that have no old code" with scenarios {
+  with_samples(() => {
+    write_file("terms", sample_terms.utf8_lossy().replace("old code", "# old code"))
+    expect run_command("audit terms invoices --holidays holidays").stdout.lines().size == 1
+  })
+}
+
 test "a mistake in a file is named by its file and line" with scenarios {
   with_samples(() => {
     expect run_command("schedule missing invoices --holidays holidays")

@@ -1,5 +1,6 @@
 // What a command prints.
 
+import csv
 import ./terms { PayDay }
 
 pub data Report {
@@ -10,6 +11,15 @@ pub data Report {
 pub fn Report.rely_on(edit self, day: PayDay) {
   @pay_years.add(day.agreed.year)
   @pay_years.add(day.date.year)
+}
+
+pub fn Report.add_csv(edit self, header: [Text], rows: [List<Text>]) {
+  var writer = csv.Writer.for_people(',', line_ending: :lf)
+  writer.write_row(header)
+  for cells in rows { writer.write_row(cells) }
+
+  // Without the byte-order mark, Excel garbles Japanese names.
+  @text.add("\u{feff}{writer.take_text()}")
 }
 
 // Why a command gives no report.

@@ -24,3 +24,12 @@ code=0
 "$PROGRAM" schedule missing invoices --holidays holidays 2> err || code=$?
 test "$code" = 1
 grep -q 'no such file or folder' err
+
+# These call the C routine.
+"$PROGRAM" audit terms invoices --holidays holidays > out
+grep -qF 'missed the month-end closing,Aoki,2,2026-12-31,70,2027-02-30,2027-02-01' out
+
+printf 'supplier,code\nAoki,30130\n' > codes
+"$PROGRAM" rewrite codes > rewritten
+"$PROGRAM" compare rewritten --holidays holidays --from 2026 --to 2026 > out
+grep -qF 'missed the month-end closing: 7 dates' out
