@@ -20,3 +20,25 @@
 4. A holiday shift never moves an invoice into another closing period.
 5. Nothing is paid before its period has closed.
 6. Every invoice date that the old routine pays on the wrong day is reported, once, and no other.
+
+## Other rules
+- In a month that's too short for it, a closing day or a pay day is the month's last day. If two
+  closings then meet, they make one period, which is paid by the earlier one's step.
+- A closing never moves, even if it falls on a holiday.
+- An old code's 30 is always rewritten as the month end. Terms or a code that would pay before
+  they close are refused. A code may lack its leading zero, as it does after a spreadsheet.
+- A total is split only if it's strictly above the threshold. The odd yen goes with the first
+  part, and a second part of less than a yen isn't paid apart. The second part has the same pay
+  day of the month, and its own holiday shift.
+- A payment in a year for which no holiday at all is listed gets a warning on standard error.
+- Each difference gets one cause. If a month end and a holiday both apply, it's the month end,
+  and `compare` shows the holiday as "moved from".
+- `compare` has no amounts, so it compares the first part's day, and only mentions the split.
+  `audit` also lists invoices whose day is right but whose total is now split.
+- Terms with no old code aren't compared. `compare` says so, and `audit` leaves their invoices out.
+- Suppliers, names of terms and invoice numbers are matched without regard to case. A supplier is
+  under one set of terms, and may use an invoice number only once in a file.
+- A repeated invoice, an unknown supplier or any other mistake stops the command before it prints.
+  So does a payment after the year 9999, or a total that doesn't fit in 64 bits.
+- CSV output is for a spreadsheet: it starts with a byte-order mark, and a cell that could run as
+  a formula gets a ' before it.
