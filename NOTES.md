@@ -10,6 +10,9 @@
 - **What if paying earlier would pay before the period has closed?** The total isn't known by
   then, so that payment moves later instead.
 - **Are weekends bank holidays?** They're taken to be, listed or not, as at Japanese banks.
+- **May a holiday's name have a number in it?** "To the 26th" can't be told from "day 2" for
+  sure, and a lost holiday would get a payment. So a digit after the date is refused, in any
+  script. More days that are given only in words or kanji are still taken for a name.
 - **What if returns make a period's total zero or negative?** It's shown as one payment of that
   amount, for a clerk to settle. It isn't carried into the next period.
 
@@ -38,6 +41,8 @@
 - Terms with no old code aren't compared. `compare` says so, and `audit` leaves their invoices out.
 - Suppliers, names of terms and invoice numbers are matched without regard to case. A supplier is
   under one set of terms, and may use an invoice number only once in a file.
+- A line with a bare carriage return or another line break inside it is refused in the holidays
+  and the terms, even if it's a comment.
 - A repeated invoice, an unknown supplier or any other mistake stops the command before it prints.
   So does a payment after the year 9999, or a total that doesn't fit in 64 bits.
 - CSV output is for a spreadsheet: it starts with a byte-order mark, and a cell that could run as

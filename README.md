@@ -32,7 +32,8 @@ It exits with 0 even if it finds differences, with 1 for a mistake in a file, an
 wrong command line.
 
 ## The files
-All are UTF-8, and sample/ has one of each. A **terms** file has sets of terms like this:
+All are UTF-8, with lines that end in LF or CR LF, and sample/ has one of each. A **terms** file
+has sets of terms like this:
 
     terms Twice a month
       close on day 15, pay the same month at month end
@@ -46,8 +47,9 @@ All are UTF-8, and sample/ has one of each. A **terms** file has sets of terms l
 Each set needs at least one `close` step, and one holiday step, which says `earlier` or `later`.
 An invoice goes to the first closing on or after its date, and each supplier has its own totals.
 
-- **Holidays:** a date such as 2027-01-01 on each line, which a name may follow. Weekends needn't
-  be listed. Here and in the terms, a line that starts with # is a comment.
+- **Holidays:** a date such as 2027-01-01 on each line, which a name may follow. The name can't
+  have a digit, so a range such as `2027-02-24 to 2027-02-26` is refused: give each day a line.
+  Weekends needn't be listed. Here and in the terms, a line that starts with # is a comment.
 - **Invoices:** CSV with the columns supplier, invoice, date and yen. A return has negative yen.
 - **Codes:** CSV with the columns supplier and code. A code is the closing day, the months until
   payment and the pay day, with 30 for a month end, as in 20 1 30 without the spaces.

@@ -1,7 +1,8 @@
 // The days on which the bank is open, and how a payment moves off the others.
 
 import time { Date }
-import ./input
+import unicode
+import ./input { Mistake }
 import ./periods { OutOfCalendar }
 
 // The bank is closed on these holidays, and on Saturdays and Sundays.
@@ -9,16 +10,25 @@ pub data Calendar { holidays: Set<Date> }
 
 pub type Shift = earlier | later
 
-// Each line has a date, which a space or a comma and the holiday's name may follow.
+// Each line has one holiday.
 pub fn Calendar.parse(text: Str) -> Calendar {
   var holidays = Set<Date>()
-  input.each_line(text, (_, line) => {
-    (first_word, _) = line.cut(' ')
-    (date, _) = first_word.cut(',')
-    holidays.add(input.date(date))
-  })
-
+  input.each_line(text, (_, line) => { holidays.add(parse_holiday(line)) })
   Calendar { holidays }
+}
+
+// Reads a date, which a space or a comma and the holiday's name may follow.
+fn parse_holiday(line: Str) -> Date {
+  (first_word, _) = line.cut(' ')
+  (written, _) = first_word.cut(',')
+  date = input.date(written)
+
+  // A number may mean more days, as in "to 2027-02-26" or "until the 26th", and they'd be lost.
+  if line[written.size..].chars.any(unicode.is_digit) {
+    fail Mistake { message: "each holiday needs its own line, and its name can't have a digit" }
+  }
+
+  date
 }
 
 // Returns those of `years` that have no holiday. Every year has some, so the list has run out.

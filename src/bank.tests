@@ -40,3 +40,25 @@ test "a holiday that isn't a date is refused" {
     "2027-01-01\n{each("2027-02-30", "2027/1/1", "2027-01-011")}"
   ) fails input.BadLine { line: 2, .. }
 }
+
+test "a line that may mean several holidays is refused, so that none is lost" {
+  line = each(
+    "2027-02-24 to 2027-02-26 closed",
+    "2027-02-24,2027-02-25",
+    "2027-02-24 closed until the 26th",
+    "2027-02-24 ～２６日 休業",
+    "2027-02-24, 3 days",
+  )
+  expect Calendar.parse("2027-01-01\n{line}") fails input.BadLine { line: 2, .. }
+}
+
+test "a holiday can't hide behind a line ending that isn't read as one" {
+  first = each("2027-02-24 Closed", "2027-02-24", "# Ours")
+  ending = each("\r", "\u{b}", "\u{c}", "\u{85}", "\u{2028}", "\u{2029}")
+  expect Calendar.parse("{first}{ending}2027-02-26 Closed") fails input.BadLine { line: 1, .. }
+}
+
+test "a comment may have numbers, and a line may end in any whitespace" {
+  text = "# 2026-12-31 to 2027-01-01\r\r\n2026-12-31 大晦日\r\r\n\u{c}\n2027-01-01 元日\r"
+  expect Calendar.parse(text) == new_year()
+}

@@ -13,11 +13,25 @@ pub data Mistake { message: Text }
 pub fn each_line(text: Str, handle: fn(Int, Str) fails Mistake) {
   for index, line in text.lines() {
     trimmed = unicode.trim(line)
+
+    // An editor may show this as several lines, and all but the first would be lost in a comment
+    // or a name.
+    if trimmed.chars.any(is_line_break) {
+      fail BadLine {
+        line: index + 1,
+        message: "a line has to end in LF or CR LF, and this has another line break in it",
+      }
+    }
+
     if trimmed.is_empty() or trimmed.starts_with("#") { continue }
     handle(index + 1, trimmed) catch mistake {
       fail BadLine { line: index + 1, message: mistake.message }
     }
   }
+}
+
+fn is_line_break(char: Char) -> Bool {
+  char is '\r' | '\u{b}' | '\u{c}' | '\u{85}' | '\u{2028}' | '\u{2029}'
 }
 
 // Passes each row of a CSV file to `handle`: its line, and its cells in the order of `columns`.

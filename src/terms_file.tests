@@ -60,6 +60,11 @@ test "terms that could be read in two ways are refused" {
     == "14: these terms already have a step for large totals"
 }
 
+test "a step can't hide in a comment, behind a bare carriage return" {
+  expect problem_in(sample + "# Large totals\rabove 1 yen, hold back 1% for 1 month")
+    == "13: a line has to end in LF or CR LF, and this has another line break in it"
+}
+
 test "a damaged file is read or refused, with no panic" (position: u16, replacement: Text) {
   var damaged = copy sample.bytes
   at = Int(position) % damaged.size
