@@ -12,27 +12,70 @@ pub type Shift = earlier | later
 
 // Each line has one holiday.
 pub fn Calendar.parse(text: Str) -> Calendar {
+  // No holiday is lost: a date counts wherever it's written, unless that's in a comment.
+  claim if succeeds {
+    every line in text.lines() {
+      every date: Date {
+        if is_listed_on(unicode.trim(line), date) { result.holidays.has(date) }
+      }
+    }
+  }
+
+  // And none is made up.
+  claim if succeeds {
+    every date in result.holidays {
+      any line in text.lines() { is_listed_on(unicode.trim(line), date) }
+    }
+  }
+
   var holidays = Set<Date>()
-  input.each_line(text, (_, line) => { holidays.add(parse_holiday(line)) })
+  input.each_line(text, (number, line) => {
+    invariant every done in text.lines()[..number - 1] {
+      every date: Date {
+        if is_listed_on(unicode.trim(done), date) { holidays.has(date) }
+      }
+    }
+
+    invariant every date in holidays {
+      any done in text.lines() { is_listed_on(unicode.trim(done), date) }
+    }
+
+    holidays.add(parse_holiday(line))
+  })
+
   Calendar { holidays }
 }
 
 // Reads a date, which a space or a comma and the holiday's name may follow.
 fn parse_holiday(line: Str) -> Date {
+  claim if succeeds { is_written_at(line, 0, result) }
+  claim if succeeds {
+    every at in 1..line.size - 9 { time.parsed_date(line[at..at + 10]) is none }
+  }
+
   (first_word, _) = line.cut(' ')
   (written, _) = first_word.cut(',')
   date = input.date(written)
 
   // A number may mean more days, as in "to 2027-02-26" or "until the 26th", and they'd be lost.
-  if line[written.size..].chars.any(unicode.is_digit) {
+  if has_digit(line[written.size..]) {
     fail Mistake { message: "each holiday needs its own line, and its name can't have a digit" }
   }
 
   date
 }
 
+// Digits of any script count. The proof that no date is lost needs 0 to 9 tested as bytes.
+fn has_digit(text: Str) -> Bool {
+  text.bytes.any(byte => byte.is_digit()) or text.chars.any(unicode.is_digit)
+}
+
 // Returns those of `years` that have no holiday. Every year has some, so the list has run out.
 pub fn Calendar.unlisted_years(self, years: Set<Int>) -> List<Int> {
+  claim every year: Int {
+    result.has(year) == (years.has(year) and every date in @holidays { date.year != year })
+  }
+
   listed = Set.of(@holidays.map(date => Int(date.year)))
   years.difference(listed).keys().sorted()
 }
@@ -98,4 +141,12 @@ fn Calendar.first_open_day(self, from: Date) -> Date? {
 
 pub spec fn is_bank_day(calendar: Calendar, date: Date) -> Bool {
   not calendar.holidays.has(date) and date.weekday() is not 6 | 7
+}
+
+spec fn is_listed_on(line: [u8], date: Date) -> Bool {
+  not line.starts_with("#") and any at in 0..line.size { is_written_at(line, at, date) }
+}
+
+spec fn is_written_at(line: [u8], at: Int, date: Date) -> Bool {
+  0 <= at <= line.size - 10 and time.parsed_date(line[at..at + 10]) == date
 }
