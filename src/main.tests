@@ -53,6 +53,8 @@ test "rewrite prints a set of terms for each code" with scenarios {
 }
 
 const schedule_command = "schedule terms invoices --holidays holidays"
+const audit_command = "audit terms invoices --holidays holidays"
+const compare_command = "compare terms --holidays holidays --from 2027 --to 2027"
 
 test "schedule lists each payment" with scenarios {
   with_samples(() => {
@@ -79,13 +81,71 @@ test "a negative total is shown as it is, and an invoice number can't run as a f
   })
 }
 
+fn warning(years: Str) -> Text {
+  "duedates: warning: no holidays are listed in {years}, so only weekends count there\n"
+}
+
 test "a payment beyond the list of holidays gets a warning" with scenarios {
   with_samples(() => {
-    write_invoices("Aoki Steel,1,2030-10-01,2000000")
+    write_invoices("Aoki Steel,1,2030-10-01,2000000")  // Only the second part is in 2031.
     result = run_command(schedule_command)
     expect result.exit_code == 0 and result.stdout.lines().size == 3
-    expect result.stderr
-      == "duedates: warning: no holidays are listed in 2031, so only weekends count there\n"
+    expect result.stderr == warning("2031")
+
+    audited = run_command(audit_command)
+    expect audited.exit_code == 0 and audited.stderr == warning("2031")
+  })
+}
+
+// The payment that's agreed for Friday, December 31, 2027 moves into 2028 if that's a holiday.
+const year_end_terms = """
+  terms Year end
+    close at month end, pay the same month at month end
+    on a bank holiday, pay later
+    old code 30030
+    supplier Aoki
+  """
+
+test "the year that a payment is moved into gets a warning" with scenarios {
+  with_samples(() => {
+    write_file("terms", year_end_terms)
+    write_invoices("Aoki,1,2027-12-01,5")
+    command = each(schedule_command, audit_command, compare_command)
+
+    write_file("holidays", "2027-01-01")
+    expect run_command(command).stderr == ""
+
+    write_file("holidays", "2027-12-31")
+    expect run_command(command).stderr == warning("2028")
+  })
+}
+
+test "the year that a payment is moved out of gets a warning" with scenarios {
+  with_samples(() => {
+    write_file("holidays", "2027-01-01")
+    write_file(
+      "terms",
+      """
+        terms New Year
+          close at month end, pay 1 month later on day 1
+          on a bank holiday, pay earlier
+          old code 30101
+          supplier Aoki
+        """,
+    )
+
+    write_invoices("Aoki,1,2027-12-01,5")  // January 1, 2028 is a Saturday.
+    expect run_command(schedule_command).stdout.lines()[1].starts_with("2027-12-31,")
+    expect run_command(each(schedule_command, audit_command, compare_command)).stderr
+      == warning("2028")
+  })
+}
+
+test "audit warns even if it lists nothing, since a missing holiday may be why" with scenarios {
+  with_samples(() => {
+    write_invoices("Doi Textiles,1,2031-01-10,5")
+    result = run_command(audit_command)
+    expect result.stdout.lines().size == 1 and result.stderr == warning("2031")
   })
 }
 
@@ -120,7 +180,7 @@ test "compare covers whole years" with scenarios {
 
 test "audit lists the invoices that the old routine pays wrongly, and no others" with scenarios {
   with_samples(() => {
-    expect run_command("audit terms invoices --holidays holidays") == printed("""
+    expect run_command(audit_command) == printed("""
       \u{feff}terms,cause,supplier,invoice,date,yen,old_day,new_day,second_part
       Twentieth,due on a day that February doesn't have,Aoki Steel,A-101,2027-01-08,820000,2027-02-30,2027-02-26,2027-04-30
       Twentieth,due on a day that February doesn't have,Aoki Steel,A-102,2027-01-20,430001,2027-02-30,2027-02-26,2027-04-30
@@ -135,7 +195,7 @@ test "audit lists the invoices that the old routine pays wrongly, and no others"
 test "audit lists a split total even if its first part is on the old day" with scenarios {
   with_samples(() => {
     write_invoices("Aoki Steel,A-1,2027-03-01,1000001\n千葉製紙,C-1,2027-03-01,1000000")
-    expect run_command("audit terms invoices --holidays holidays").stdout.lines()[1..] == [
+    expect run_command(audit_command).stdout.lines()[1..] == [
       "Twentieth,paid at once though the total is split,Aoki Steel,A-1,2027-03-01,1000001,2027-04-30,2027-04-30,2027-06-30",
     ]
   })
@@ -144,7 +204,27 @@ test "audit lists a split total even if its first part is on the old day" with s
 test "audit leaves out suppliers that have no old code" with scenarios {
   with_samples(() => {
     write_file("terms", sample_terms.utf8_lossy().replace("old code", "# old code"))
-    expect run_command("audit terms invoices --holidays holidays").stdout.lines().size == 1
+    expect run_command(audit_command).stdout.lines().size == 1
+  })
+}
+
+const uncoded_terms = """
+  terms New
+    close on day 20, pay 1 month later at month end
+    on a bank holiday, pay earlier
+    supplier Fuji
+
+  """
+
+test "terms with no old code don't hide the ones after them" with scenarios {
+  with_samples(() => {
+    audited = run_command(audit_command).stdout
+    compared = run_command(compare_command).stdout
+
+    write_file("terms", concat([uncoded_terms, sample_terms]))
+    write_file("invoices", concat([sample_invoices, "Fuji,F-1,2027-01-08,5\n"]))
+    expect run_command(audit_command) == CommandResult { stdout: audited }
+    expect run_command(compare_command).stdout == "New: no old code to compare with\n\n{compared}"
   })
 }
 
