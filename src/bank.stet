@@ -100,6 +100,8 @@ pub fn Calendar.pay_day(self, agreed: Date, shift: Shift, closes: Date) -> Date 
     }
   }
 
+  claim if succeeds { is_shifted(self, agreed, shift, closes, result) }
+
   claim if fails {
     every date: Date {
       if agreed <= date { not is_bank_day(self, date) }
@@ -141,6 +143,29 @@ fn Calendar.first_open_day(self, from: Date) -> Date? {
 
 pub spec fn is_bank_day(calendar: Calendar, date: Date) -> Bool {
   not calendar.holidays.has(date) and date.weekday() is not 6 | 7
+}
+
+// Whether `paid` is the nearest bank day to `agreed` in the direction of `shift`, or the next one
+// if there's none to move back to since the closing.
+pub spec fn is_shifted(
+  calendar: Calendar,
+  agreed: Date,
+  shift: Shift,
+  closes: Date,
+  paid: Date,
+) -> Bool {
+  is_bank_day(calendar, paid)
+    and if paid < agreed {
+      shift == :earlier and closes <= paid and every date: Date {
+        if paid < date <= agreed { not is_bank_day(calendar, date) }
+      }
+    } else {
+      paid == agreed or every date: Date {
+        if (agreed <= date or shift == :earlier and closes <= date) and date < paid {
+          not is_bank_day(calendar, date)
+        }
+      }
+    }
 }
 
 spec fn is_listed_on(line: [u8], date: Date) -> Bool {

@@ -3,8 +3,8 @@
 import time { Date, days_in_month }
 import ./bank { Calendar, is_bank_day }
 import ./old_routine { OldCode, OldDate }
-import ./periods { Period, period_of }
-import ./terms { PayDay, Terms }
+import ./periods { Period, has_right_step, is_in_period, period_of }
+import ./terms { PayDay, Terms, is_pay_day }
 
 // What's wrong with the old routine's answer. If several apply, the first is given.
 pub table Cause  | description: Str {
@@ -22,6 +22,13 @@ pub data Finding { invoice_date: Date, old_day: OldDate, new_day: PayDay, cause:
 // Returns a finding for each date, in their order.
 pub fn findings(terms: Terms, code: OldCode, calendar: Calendar, dates: [Date]) -> List<Finding> {
   claim if succeeds { result.map(finding => finding.invoice_date) == dates }
+
+  // The new day is the one that these terms name for that date.
+  claim if succeeds {
+    every finding in result {
+      is_due_on(terms, calendar, finding.invoice_date, finding.new_day)
+    }
+  }
 
   // Every difference has a cause, and nothing else has.
   claim if succeeds {
@@ -84,6 +91,15 @@ fn closing_cause(terms: Terms, code: OldCode, invoice_date: Date, period: Period
     :other_closing
   } else {
     :other_terms
+  }
+}
+
+// Whether the terms pay an invoice of this date on `day`, or its first part if the total is split.
+pub spec fn is_due_on(terms: Terms, calendar: Calendar, invoice_date: Date, day: PayDay) -> Bool {
+  any period: Period {
+    is_in_period(terms.closings, invoice_date, period.closes)
+      and has_right_step(terms.closings, period)
+      and is_pay_day(terms, calendar, period, 0, day)
   }
 }
 

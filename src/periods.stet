@@ -47,6 +47,8 @@ pub fn period_of(closings: Closings, invoice_date: Date) -> Period {
     closings.has(result.closing) and falls_on(result.closing.day, result.closes)
   }
 
+  claim if succeeds { has_right_step(closings, result) }
+
   claim if fails { invoice_date.year == 9999 and invoice_date.month == 12 }
 
   if closings.first_where(closing => invoice_date.day <= closing.day) is some(closing) {
@@ -85,4 +87,14 @@ pub spec fn is_in_period(closings: [Closing], date: Date, closes: Date) -> Bool 
   is_closing_date(closings, closes) and date <= closes and every other: Date {
     if date <= other < closes { not is_closing_date(closings, other) }
   }
+}
+
+// A period is paid by the step that closes it. If several meet in a short month, that's the one
+// with the earliest day.
+pub spec fn has_right_step(closings: [Closing], period: Period) -> Bool {
+  closings.has(period.closing)
+    and falls_on(period.closing.day, period.closes)
+    and every other in closings {
+      if falls_on(other.day, period.closes) { period.closing.day <= other.day }
+    }
 }

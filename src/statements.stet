@@ -2,8 +2,8 @@
 
 import time { Date }
 import ./bank { Calendar, is_bank_day }
-import ./periods { Closings, Period, falls_on, is_in_period, period_of }
-import ./terms { Payment, Terms }
+import ./periods { Closings, Period, has_right_step, is_in_period, period_of }
+import ./terms { Payment, Terms, are_agreed_payments }
 
 // A return or a discount has a negative amount.
 pub data Invoice { number: Text, date: Date, yen: Int }
@@ -42,6 +42,16 @@ pub fn statements(terms: Terms, calendar: Calendar, invoices: [Invoice]) -> List
     every statement in result { is_paid_properly(statement, calendar) }
   }
 
+  // Each period is paid as its own step says, in these terms.
+  claim if succeeds {
+    every statement in result {
+      has_right_step(terms.closings, statement.period)
+        and are_agreed_payments(
+          terms, calendar, statement.period, statement.total, statement.payments,
+        )
+    }
+  }
+
   batches = by_closing_date(terms.closings, invoices)
   var all = List<Statement>()
   for _, batch in batches {
@@ -66,7 +76,7 @@ fn by_closing_date(closings: Closings, invoices: [Invoice]) -> Map<Date, Batch> 
   claim if succeeds {
     every closes, batch in result {
       batch.period.closes == closes
-        and falls_on(batch.period.closing.day, closes)
+        and has_right_step(closings, batch.period)
         and batch.invoices == dated_in(closings, closes, invoices)
     }
   }
@@ -81,7 +91,7 @@ fn by_closing_date(closings: Closings, invoices: [Invoice]) -> Map<Date, Batch> 
   for at, invoice in invoices {
     invariant every closes, batch in batches {
       batch.period.closes == closes
-        and falls_on(batch.period.closing.day, closes)
+        and has_right_step(closings, batch.period)
         and batch.invoices == dated_in(closings, closes, invoices[..at])
     }
 

@@ -1,9 +1,9 @@
 // A set of payment terms, and the payments that it makes for a period's total.
 
 import time { Date }
-import ./bank { Calendar, Shift, is_bank_day }
+import ./bank { Calendar, Shift, is_bank_day, is_shifted }
 import ./old_routine { OldCode }
-import ./periods { Closings, Period, falls_on }
+import ./periods { Closings, Period, falls_on, month_number }
 
 pub data Terms {
   name: Text,
@@ -40,6 +40,8 @@ fn Split.held_back(self, total: Int) -> Int {
 }
 
 pub fn Terms.pay_day(self, calendar: Calendar, period: Period, extra_months: Size = 0) -> PayDay {
+  claim if succeeds { is_pay_day(self, calendar, period, extra_months, result) }
+
   agreed = period.agreed_pay_day(extra_months)
   PayDay { agreed, date: calendar.pay_day(agreed, @shift, period.closes) }
 }
@@ -67,6 +69,8 @@ pub fn Terms.payments(self, calendar: Calendar, period: Period, total: Int) -> L
     }
   }
 
+  claim if succeeds { are_agreed_payments(self, calendar, period, total, result) }
+
   if @split is some(split) {
     held_back = split.held_back(total)
     if held_back > 0 {
@@ -78,4 +82,40 @@ pub fn Terms.payments(self, calendar: Calendar, period: Period, total: Int) -> L
   }
 
   [Payment { yen: total, day: @pay_day(calendar, period) }]
+}
+
+// Whether `day` is in the month and on the day that the period's step names, `extra_months` later,
+// and is moved off a holiday the way that these terms say.
+pub spec fn is_pay_day(
+  terms: Terms,
+  calendar: Calendar,
+  period: Period,
+  extra_months: Int,
+  day: PayDay,
+) -> Bool {
+  month_number(day.agreed)
+      == month_number(period.closes) + period.closing.months_later + extra_months
+    and falls_on(period.closing.pay_day, day.agreed)
+    and is_shifted(calendar, day.agreed, terms.shift, period.closes, day.date)
+}
+
+// Whether these are the amounts and the days that the terms name for a period's total.
+pub spec fn are_agreed_payments(
+  terms: Terms,
+  calendar: Calendar,
+  period: Period,
+  total: Int,
+  payments: [Payment],
+) -> Bool {
+  if terms.split is some(split) and total > split.above_yen and total * split.percent >= 100 {
+    payments.size == 2
+      and payments[0].yen + payments[1].yen == total
+      and payments[1].yen == total * split.percent / 100
+      and is_pay_day(terms, calendar, period, 0, payments[0].day)
+      and is_pay_day(terms, calendar, period, split.extra_months, payments[1].day)
+  } else {
+    payments.size == 1
+      and payments[0].yen == total
+      and is_pay_day(terms, calendar, period, 0, payments[0].day)
+  }
 }
