@@ -12,6 +12,10 @@ import ./terms { Terms }
 pub data Account { supplier: Str, terms: read Terms, invoices: List<Invoice> = [] }
 
 pub fn Account.statements(self, calendar: Calendar) -> List<Statement> {
+  claim if succeeds {
+    statements.statements(@terms, calendar, @invoices) returns all and result == all
+  }
+
   statements.statements(@terms, calendar, @invoices) catch e {
     fail match e {
       OutOfCalendar(_) => report.out_of_calendar(@supplier)

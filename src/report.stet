@@ -9,14 +9,31 @@ pub data Report {
 }
 
 pub fn Report.rely_on(edit self, day: PayDay) {
+  claim every year: Int {
+    @pay_years.has(year)
+      == ((old @pay_years).has(year) or year == day.agreed.year or year == day.date.year)
+  }
+
   @pay_years.add(day.agreed.year)
   @pay_years.add(day.date.year)
 }
 
 pub fn Report.add_csv(edit self, header: [Text], rows: [List<Text>]) {
+  require header.size > 0, every cells in rows { cells.size > 0 }
+  claim if old @text == "" { is_csv_of(@text, header, rows) }
+
   var writer = csv.Writer.for_people(',', line_ending: :lf)
   writer.write_row(header)
-  for cells in rows { writer.write_row(cells) }
+  spec table = [header] + rows
+  proof csv.written_table_grows(writer.pending_text(), "", table, 0, writer)
+  for at, cells in rows {
+    invariant csv.is_written_table(writer.pending_text(), table[..at + 1], ',', true)
+    invariant writer.escapes_formulas() and writer.separator_byte() == ','
+
+    spec before = writer.pending_text()
+    writer.write_row(cells)
+    proof csv.written_table_grows(writer.pending_text(), before, table, at + 1, writer)
+  }
 
   // Without the byte-order mark, Excel garbles Japanese names.
   @text.add("\u{feff}{writer.take_text()}")
@@ -27,4 +44,14 @@ pub data Refusal { message: Text }
 
 pub fn out_of_calendar(whose: Str) -> Refusal {
   Refusal { message: "{whose}: a payment would fall after the year 9999" }
+}
+
+// Whether `text` reads back as this header and these rows, and nothing else.
+pub spec fn is_csv_of(text: [u8], header: [Text], rows: [List<Text>]) -> Bool {
+  text.starts_with("\u{feff}") and csv.is_written_table(text[3..], [header] + rows, ',', true)
+}
+
+// Whether the report would get a warning if the holidays didn't cover this day.
+pub spec fn relies_on(report: Report, day: PayDay) -> Bool {
+  report.pay_years.has(day.agreed.year) and report.pay_years.has(day.date.year)
 }

@@ -52,6 +52,11 @@ pub fn statements(terms: Terms, calendar: Calendar, invoices: [Invoice]) -> List
     }
   }
 
+  // The supplier is paid what it billed, to the yen.
+  claim if succeeds {
+    result.sum(statement => statement.total) == invoices.sum(invoice => invoice.yen)
+  }
+
   batches = by_closing_date(terms.closings, invoices)
   var all = List<Statement>()
   for _, batch in batches {
@@ -64,9 +69,17 @@ pub fn statements(terms: Terms, calendar: Calendar, invoices: [Invoice]) -> List
       every j in 0..i { all[i].period.closes != all[j].period.closes }
     }
 
+    invariant all.sum(statement => statement.total) + billed(_rest.entry_list())
+      == billed(batches.entry_list())
+
     total = total_of(batch.invoices) else fail TotalTooLarge { closes: batch.period.closes }
     payments = terms.payments(calendar, batch.period, total)
     all.push(Statement { period: batch.period, invoices: batch.invoices, total, payments })
+  }
+
+  // Each invoice has a batch, and each batch now has a statement.
+  prove every closes, _ in batches {
+    any statement in all { statement.period.closes == closes }
   }
 
   all
@@ -87,8 +100,19 @@ fn by_closing_date(closings: Closings, invoices: [Invoice]) -> Map<Date, Batch> 
     }
   }
 
+  claim if succeeds {
+    every invoice in invoices {
+      any closes, _ in result { is_in_period(closings, invoice.date, closes) }
+    }
+  }
+
+  claim if succeeds {
+    billed(result.entry_list()) == invoices.sum(invoice => invoice.yen)
+  }
+
   var batches = Map<Date, Batch>()
   for at, invoice in invoices {
+    invariant billed(batches.entry_list()) == invoices[..at].sum(done => done.yen)
     invariant every closes, batch in batches {
       batch.period.closes == closes
         and has_right_step(closings, batch.period)
@@ -121,6 +145,10 @@ fn total_of(invoices: [Invoice]) -> Int? {
 
 spec fn dated_in(closings: Closings, closes: Date, invoices: [Invoice]) -> [Invoice] {
   invoices.filter(invoice => is_in_period(closings, invoice.date, closes))
+}
+
+spec fn billed(batches: [MapEntry<Date, Batch>]) -> Int {
+  batches.sum(entry => entry.value.invoices.sum(invoice => invoice.yen))
 }
 
 spec fn is_paid_properly(statement: Statement, calendar: Calendar) -> Bool {
