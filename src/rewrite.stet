@@ -10,7 +10,7 @@ import ./terms { Terms }
 // Reads a CSV file of suppliers and their codes. Suppliers with the same code share their terms.
 pub fn rewrite(text: Str, shift: Shift) -> List<Terms> {
   var by_code = Map<OldCode, Terms>(), supplier_lines = Map<Text, Int>()
-  input.each_row(text, ["supplier", "code"], (line, cells) => {
+  input.each_row(text, ["supplier", "code"], (_, line, cells) => {
     supplier = input.name(cells[0])
     input.note_once(edit supplier_lines, supplier, line)
     code = steps.parse_old_code(cells[1])
