@@ -1,58 +1,242 @@
 // Lists the real invoices that the old routine pays wrongly, as CSV, grouped by terms and cause.
 
+import time
 import ./accounts { Account }
 import ./bank { Calendar }
-import ./findings { Cause, findings }
-import ./report { Report }
+import ./findings { Cause, Finding, findings, is_due_on, is_same_day, only_one_day_is_due }
+import ./old_routine { OldCode, was_answered }
+import ./periods { has_right_step, is_in_period }
+import ./report { Report, is_csv_of, relies_on }
+import ./statements { Invoice, Statement }
+import ./terms { PayDay, are_agreed_payments }
+
+const header: List<Text> = [
+  "terms", "cause", "supplier", "invoice", "date", "yen", "old_day", "new_day", "second_part",
+]
+
+// An invoice, with the days on which the old routine and its terms pay it. They may agree.
+type Entry {
+  terms_name: Str,
+  supplier: Str,
+  invoice: Invoice,
+  finding: Finding,
+  second_part: PayDay?,
+}
 
 pub fn audit(accounts: [Account], calendar: Calendar) -> Report {
-  var report = Report {}, by_terms = Map<Text, List<(Cause?, List<Text>)>>()
-  for account in accounts {
-    terms = account.terms
-    code = terms.old_code else continue  // The old routine never paid this supplier.
-    edit rows = by_terms.get_or_insert(terms.name, [])
-    for statement in account.statements(calendar) {
-      for payment in statement.payments { report.rely_on(payment.day) }
-      second_part = statement.payments.get(1).map(payment => "{payment.day.date}")
-      dates = statement.invoices.map(invoice => invoice.date)
-      found = findings(terms, code, calendar, dates) catch _ {
-        panic("the statement has these pay days")
-      }
+  // It reports on these accounts, and on all that was found in them.
+  claim if succeeds {
+    last audit_accounts(given, holidays) returned all
+      and given == accounts
+      and holidays == calendar
+      and last report_on(entries) returned report
+      and entries == all
+      and result == report
+  }
 
-      for at, finding in found {
-        if finding.cause is none and second_part is none { continue }
-        invoice = statement.invoices[at]
-        cells: List<Text> = [
-          terms.name,
-          finding.cause.map(cause => cause.description)
-            else "paid at once though the total is split",
-          account.supplier,
-          invoice.number,
-          "{invoice.date}",
-          "{invoice.yen}",
-          "{finding.old_day}",
-          "{finding.new_day.date}",
-          second_part else "",
-        ]
+  report_on(audit_accounts(accounts, calendar))
+}
 
-        rows.push((finding.cause, cells))
+// Returns a list for each account.
+fn audit_accounts(accounts: [Account], calendar: Calendar) -> List<List<Entry>> {
+  from accounts
+
+  // Every supplier with an old code is audited, whatever comes before it, and no other is.
+  claim if succeeds {
+    result.size == accounts.size and every at, account in accounts {
+      if account.terms.old_code is none {
+        result[at].size == 0
+      } else {
+        account.statements(calendar) returns statements
+          and is_audit_of(result[at], account, statements)
       }
     }
   }
 
-  var table_rows = List<List<Text>>()
-  for _, rows in by_terms {
-    table_rows.append(rows.sorted_by(((cause, _)) => rank(cause)).map(((_, cells)) => cells))
+  // The old days are the routine's own answers.
+  claim if succeeds {
+    every at, account in accounts {
+      if account.terms.old_code is some(code) {
+        every entry in result[at] {
+          was_answered(code, entry.invoice.date, entry.finding.old_day)
+        }
+      }
+    }
   }
 
-  report.add_csv(
-    ["terms", "cause", "supplier", "invoice", "date", "yen", "old_day", "new_day", "second_part"],
-    table_rows,
-  )
+  accounts.map(account => audit_account(account, calendar))
+}
+
+fn audit_account(account: Account, calendar: Calendar) -> List<Entry> {
+  from account
+  claim if succeeds {
+    if account.terms.old_code is none {
+      result.size == 0
+    } else {
+      account.statements(calendar) returns statements and is_audit_of(result, account, statements)
+    }
+  }
+
+  claim if succeeds and account.terms.old_code is some(code) {
+    every entry in result {
+      was_answered(code, entry.invoice.date, entry.finding.old_day)
+    }
+  }
+
+  code = account.terms.old_code else return []  // The old routine never paid this supplier.
+  statements = account.statements(calendar)
+  var entries = List<Entry>()
+  for at, statement in statements {
+    invariant is_audit_of(entries, account, statements[..at])
+    invariant every entry in entries {
+      was_answered(code, entry.invoice.date, entry.finding.old_day)
+    }
+
+    entries.append(audit_statement(account, code, calendar, statement))
+  }
+
+  entries
+}
+
+fn audit_statement(
+  account: Account,
+  code: OldCode,
+  calendar: Calendar,
+  statement: Statement,
+) -> List<Entry> {
+  from account
+  proved require is_statement_of(account, calendar, statement)
+
+  claim result.map(entry => entry.invoice) == statement.invoices
+  claim every entry in result { is_from_statement(entry, account, statement) }
+  claim every entry in result {
+    was_answered(code, entry.invoice.date, entry.finding.old_day)
+  }
+
+  dates = statement.invoices.map(invoice => invoice.date)
+  found = findings(account.terms, code, calendar, dates) catch _ {
+    panic("the statement has these pay days")
+  }
+
+  spec first_day = statement.payments[0].day
+  prove every date in dates { is_due_on(account.terms, calendar, date, first_day) }
+  prove every finding in found { finding.new_day == first_day } by {
+    only_one_day_is_due(account.terms, calendar, finding.invoice_date, finding.new_day, first_day)
+  }
+
+  second_part = statement.payments.get(1).map(payment => payment.day)
+  List.filled_by(found.size, at => Entry {
+    terms_name: account.terms.name,
+    supplier: account.supplier,
+    invoice: statement.invoices[at],
+    finding: found[at],
+    second_part,
+  })
+}
+
+fn report_on(take all: List<List<Entry>>) -> Report {
+  claim is_csv_of(result.text, header, wrong_entries(all).map(entry => entry.cells()))
+
+  // A missing holiday could hide a wrong day, so every invoice counts toward the warning.
+  claim every entries in all {
+    every entry in entries {
+      relies_on(result, entry.finding.new_day)
+        and if entry.second_part is some(day) { relies_on(result, day) }
+    }
+  }
+
+  var report = Report {}
+  for entries in all {
+    for entry in entries {
+      report.rely_on(entry.finding.new_day)
+      if entry.second_part is some(day) { report.rely_on(day) }
+    }
+  }
+
+  rows = wrong_entries(all).map(entry => entry.cells())
+  report.add_csv(header, rows)
   report
+}
+
+// Returns them by terms, in the order that those first appear, and then by cause.
+fn wrong_entries(take all: List<List<Entry>>) -> List<Entry> {
+  // An invoice is listed, once, if its day differs or its total is split.
+  claim is_permutation(
+    result,
+    all.flat_map(
+      entries => entries.filter(
+        entry => entry.finding.cause is not none or entry.second_part is not none
+      )
+    ),
+  )
+
+  var wrong = all.flat_map(
+    entries => entries.filter(
+      entry => entry.finding.cause is not none or entry.second_part is not none
+    )
+  )
+  var positions = Map<Text, Int>()
+  for entry in wrong {
+    _ = positions.get_or_insert(entry.terms_name, positions.size)
+  }
+
+  wrong.sort_by(
+    entry => (
+      positions.get(entry.terms_name) else panic("it was just added"),
+      rank(entry.finding.cause),
+    )
+  )
+  wrong
 }
 
 // An invoice whose only difference is the split comes after those with a wrong day.
 fn rank(cause: Cause?) -> Int {
   if cause is some(known) { Int(known) } else { Cause.all.size }
+}
+
+fn Entry.cells(self) -> List<Text> {
+  claim result.size == header.size and result[2] == @supplier and result[3] == @invoice.number
+  claim result[7] == time.date_text(@finding.new_day.date)
+
+  [
+    @terms_name,
+    @finding.cause.map(cause => cause.description) else "paid at once though the total is split",
+    @supplier,
+    @invoice.number,
+    "{@invoice.date}",
+    "{@invoice.yen}",
+    "{@finding.old_day}",
+    "{@finding.new_day.date}",
+    @second_part.map(day => "{day.date}") else "",
+  ]
+}
+
+spec fn is_statement_of(account: Account, calendar: Calendar, statement: Statement) -> Bool {
+  has_right_step(account.terms.closings, statement.period)
+    and are_agreed_payments(
+      account.terms, calendar, statement.period, statement.total, statement.payments,
+    )
+    and every invoice in statement.invoices {
+      is_in_period(account.terms.closings, invoice.date, statement.period.closes)
+    }
+}
+
+// Whether `entries` has each invoice of these statements once, and nothing else.
+spec fn is_audit_of(entries: [Entry], account: Account, statements: [Statement]) -> Bool {
+  entries.map(entry => entry.invoice) == statements.flat_map(statement => statement.invoices)
+    and every entry in entries {
+      any statement in statements { is_from_statement(entry, account, statement) }
+    }
+}
+
+// The new days are the ones that the schedule has for the invoice's statement.
+spec fn is_from_statement(entry: Entry, account: Account, statement: Statement) -> Bool {
+  entry.terms_name == account.terms.name
+    and entry.supplier == account.supplier
+    and statement.invoices.has(entry.invoice)
+    and statement.payments.size > 0
+    and entry.finding.new_day == statement.payments[0].day
+    and entry.second_part == statement.payments.get(1).map(payment => payment.day)
+    and (entry.finding.cause is none)
+      == is_same_day(entry.finding.old_day, entry.finding.new_day.date)
 }

@@ -2,7 +2,7 @@
 
 import time { Date, days_in_month }
 import ./bank { Calendar, is_bank_day }
-import ./old_routine { OldCode, OldDate }
+import ./old_routine { OldCode, OldDate, was_answered }
 import ./periods { Period, has_right_step, is_in_period, period_of }
 import ./terms { PayDay, Terms, is_pay_day }
 
@@ -22,6 +22,10 @@ pub data Finding { invoice_date: Date, old_day: OldDate, new_day: PayDay, cause:
 // Returns a finding for each date, in their order.
 pub fn findings(terms: Terms, code: OldCode, calendar: Calendar, dates: [Date]) -> List<Finding> {
   claim if succeeds { result.map(finding => finding.invoice_date) == dates }
+
+  claim if succeeds {
+    every finding in result { was_answered(code, finding.invoice_date, finding.old_day) }
+  }
 
   // The new day is the one that these terms name for that date.
   claim if succeeds {
@@ -103,6 +107,18 @@ pub spec fn is_due_on(terms: Terms, calendar: Calendar, invoice_date: Date, day:
   }
 }
 
-spec fn is_same_day(old_day: OldDate, date: Date) -> Bool {
+// The terms leave no choice: they name just one day for an invoice date.
+pub proof fn only_one_day_is_due(
+  terms: Terms,
+  calendar: Calendar,
+  invoice_date: Date,
+  a: PayDay,
+  b: PayDay,
+) {
+  require is_due_on(terms, calendar, invoice_date, a), is_due_on(terms, calendar, invoice_date, b)
+  claim a == b
+}
+
+pub spec fn is_same_day(old_day: OldDate, date: Date) -> Bool {
   (old_day.year, old_day.month, old_day.day) == (date.year, date.month, date.day)
 }

@@ -59,3 +59,10 @@ pub fn due_dates(code: OldCode, invoice_dates: [Date]) -> List<OldDate> {
 
   answers.map(n => OldDate { year: n / 10_000, month: n / 100 % 100, day: n % 100 })
 }
+
+// Whether the routine was asked about this code and this date, and gave this answer.
+pub spec fn was_answered(code: OldCode, invoice_date: Date, old_day: OldDate) -> Bool {
+  any due_dates(asked, dates) returned days {
+    asked == code and any at, date in dates { date == invoice_date and days.get(at) == old_day }
+  }
+}
