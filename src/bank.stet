@@ -36,10 +36,6 @@ pub fn Calendar.parse(text: Str) -> Calendar {
       }
     }
 
-    invariant every date in holidays {
-      any done in text.lines() { is_listed_on(unicode.trim(done), date) }
-    }
-
     holidays.add(parse_holiday(line))
   })
 

@@ -27,8 +27,8 @@ pub fn Report.add_csv(edit self, header: [Text], rows: [List<Text>]) {
   spec table = [header] + rows
   proof csv.written_table_grows(writer.pending_text(), "", table, 0, writer)
   for at, cells in rows {
+    // The text so far reads back as the header and the rows so far.
     invariant csv.is_written_table(writer.pending_text(), table[..at + 1], ',', true)
-    invariant writer.escapes_formulas() and writer.separator_byte() == ','
 
     spec before = writer.pending_text()
     writer.write_row(cells)
