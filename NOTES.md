@@ -23,6 +23,8 @@
 4. A holiday shift never moves an invoice into another closing period.
 5. Nothing is paid before its period has closed.
 6. Every invoice date that the old routine pays on the wrong day is reported, once, and no other.
+7. A period is paid in the month, on the day and with the holiday shift that its own terms name.
+8. Each row of the invoice file reaches one account, and each payment reaches the schedule once.
 
 ## Other rules
 - In a month that's too short for it, a closing day or a pay day is the month's last day. If two
@@ -33,7 +35,8 @@
 - A total is split only if it's strictly above the threshold. The odd yen goes with the first
   part, and a second part of less than a yen isn't paid apart. The second part has the same pay
   day of the month, and its own holiday shift.
-- A payment in a year for which no holiday at all is listed gets a warning on standard error.
+- A payment that's due in, or moved into, a year with no listed holiday at all gets a warning on
+  standard error. `audit` warns even if it doesn't list that payment's invoices.
 - Each difference gets one cause. If a month end and a holiday both apply, it's the month end,
   and `compare` shows the holiday as "moved from".
 - `compare` has no amounts, so it compares the first part's day, and only mentions the split.

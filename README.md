@@ -55,20 +55,55 @@ An invoice goes to the first closing on or after its date, and each supplier has
   payment and the pay day, with 30 for a month end, as in 20 1 30 without the spaces.
 
 ## What's proved
-Whenever a supplier's payments are worked out, for any terms, holidays and invoices:
+These hold for any input that isn't refused.
+
+**Reading**
+- Every date that's written like 2027-01-01 in the holidays file counts as a holiday, unless its
+  line is a comment, and no other date does.
+- Each row of the invoice file that isn't blank reaches exactly one account, with its number, date
+  and yen. That's the account of the supplier that it names, under terms that list that supplier.
+
+**Working out a supplier's payments**
 - Each invoice is in exactly one closing period, the one that ends at the next closing.
   Which period that is doesn't depend on the holidays.
-- No payment falls on a listed holiday or a weekend, or before its period closes.
+- A period is due in the month and on the day that its own step names. If two closings meet in a
+  short month, that's the earlier one's step. A second part is due the agreed months later.
+- A payment moves to the nearest bank day in the direction that its terms name, or later if earlier
+  would be before the closing. None falls on a listed holiday or a weekend, or before its closing.
 - A period's payments add up to its invoices, in whole yen. Only a total above the threshold is
   split, and the second part is the agreed share, rounded down.
 
-It's also proved that the holiday shift goes to the nearest bank day in the agreed direction, or
-later if earlier would be before the closing. And given the old routine's answer and the new one,
-a date is marked as a difference exactly when they aren't the same day.
+**Reporting**
+- `schedule` has one row for each of those payments and no other, in date order, with its day,
+  supplier and yen. The rows add up to the invoices.
+- `audit` lists an invoice, once, exactly when its supplier has an old code, and either the old
+  routine's answer isn't the day that `schedule` has for it or its total is split. The row has its
+  supplier, its number and that day.
+- For each date that `compare` is given, it finds the routine's answer and the day that the terms
+  name, and marks a difference exactly when they aren't the same day.
+- `schedule` and `audit` note the year that each payment they work out is due in, and the year that
+  it's moved to. Of such years, those with no listed holiday are picked out for the warning.
+
+The proofs of `schedule` and `audit` end at the CSV text, and rely on the claims of Stet's csv
+library. Both the code and the claims use Stet's unicode library to trim text and to match names.
+
+## What's checked at run time
+- That no supplier is under two sets of terms. The terms file is refused if one is, and that's
+  checked again as the accounts are opened.
+- That the C routine accepts the code, and has an answer for each date.
 
 ## What's only tested
-- Reading the files, sorting invoices by supplier, rewriting codes and printing the reports.
-- That each period is paid in the month and on the day that its own step names. That's compared
-  with a model that walks the calendar, and with Python's calendar on 200,000 invoices.
-- Which cause a difference is given, and that good input isn't refused.
-- The C routine. It runs in a sandbox, with no files and no network.
+- Reading the terms file and the codes, and rewriting codes. The proofs start from the terms as
+  they were read.
+- Refusing a repeated invoice number, a line break such as a bare carriage return, and a holiday's
+  name with a number that isn't a whole date. Days that a name gives only in words aren't noticed.
+- That good input isn't refused.
+- main, which opens the files, passes them on, and prints the report and the warning.
+- The other columns of `schedule` and `audit`, the order of `audit`'s rows, and which cause a
+  difference is given.
+- The text of `compare`, with its runs of dates, and the years that it warns of.
+- The C routine, and turning dates into its numbers and back. It runs in a sandbox, with no files
+  and no network.
+
+The tests compare payments with a model that walks the calendar, `audit` and `compare` with models
+that take one invoice date at a time, and all three reports with Python on 200,000 invoices.
