@@ -255,6 +255,37 @@ test "no payment is made from a list of holidays that could be misread" with sce
   })
 }
 
+const hidden_row =
+  "a quote mark here isn't closed until a later row, which would be lost inside this cell"
+
+test "no row is lost inside another" with scenarios {
+  with_samples(() => {
+    // A clerk has typed " to mean "as above".
+    write_file(
+      "invoices",
+      """
+        supplier,invoice,date,yen,note
+        Aoki Steel,1,2027-01-08,400,pipe
+        Aoki Steel,2,2027-01-08,500,"
+        Aoki Steel,3,2027-01-08,600,"
+        """,
+    )
+    expect run_command(each(schedule_command, audit_command)) == refused("invoices:3: {hidden_row}")
+
+    write_file("codes", "supplier,code,note\nAoki,20130,\"\nDoi,30125,\"\n")
+    expect run_command("rewrite codes") == refused("codes:2: {hidden_row}")
+  })
+}
+
+test "no row is lost inside the header" with scenarios {
+  with_samples(() => {
+    write_file("invoices", "supplier,invoice,date,yen,note\u{85}Aoki Steel,1,2027-01-08,400,pipe")
+    expect run_command(schedule_command) == refused(
+      "invoices:1: a line has to end in LF or CR LF, and this has another line break in it"
+    )
+  })
+}
+
 test "a reader that goes away ends the tool with 141" with scenarios {
   with_samples(() => {
     process = start_command(schedule_command)
