@@ -45,7 +45,9 @@
 - Suppliers, names of terms and invoice numbers are matched without regard to case. A supplier is
   under one set of terms, and may use an invoice number only once in a file.
 - A line with a bare carriage return or another line break inside it is refused in the holidays
-  and the terms, even if it's a comment.
+  and the terms, even if it's a comment. So is such a header in a CSV file.
+- A quoted CSV cell may have several lines, unless its first and last lines have enough commas to
+  be the end of one row and the start of another. Two stray quote marks look just like that.
 - A repeated invoice, an unknown supplier or any other mistake stops the command before it prints.
   So does a payment after the year 9999, or a total that doesn't fit in 64 bits.
 - CSV output is for a spreadsheet: it starts with a byte-order mark, and a cell that could run as

@@ -95,8 +95,10 @@ library. Both the code and the claims use Stet's unicode library to trim text an
 ## What's only tested
 - Reading the terms file and the codes, and rewriting codes. The proofs start from the terms as
   they were read.
-- Refusing a repeated invoice number, a line break such as a bare carriage return, and a holiday's
-  name with a number that isn't a whole date. Days that a name gives only in words aren't noticed.
+- Refusing a repeated invoice number, a line break such as a bare carriage return, and stray quote
+  marks that would join rows. The proofs start from the rows as CSV defines them.
+- Refusing a holiday's name with a number that isn't a whole date. Days that a name gives only in
+  words aren't noticed.
 - That good input isn't refused.
 - main, which opens the files, passes them on, and prints the report and the warning.
 - The other columns of `schedule` and `audit`, the order of `audit`'s rows, and which cause a

@@ -16,12 +16,7 @@ pub fn each_line(text: Str, handle: fn(Int, Str) fails Mistake) {
 
     // An editor may show this as several lines, and all but the first would be lost in a comment
     // or a name.
-    if trimmed.chars.any(is_line_break) {
-      fail BadLine {
-        line: index + 1,
-        message: "a line has to end in LF or CR LF, and this has another line break in it",
-      }
-    }
+    if trimmed.chars.any(is_line_break) { fail odd_line_break(index + 1) }
 
     if trimmed.is_empty() or trimmed.starts_with("#") { continue }
     handle(index + 1, trimmed) catch mistake {
@@ -34,12 +29,20 @@ fn is_line_break(char: Char) -> Bool {
   char is '\r' | '\u{b}' | '\u{c}' | '\u{85}' | '\u{2028}' | '\u{2029}'
 }
 
+fn odd_line_break(line: Int) -> BadLine {
+  BadLine {
+    line,
+    message: "a line has to end in LF or CR LF, and this has another line break in it",
+  }
+}
+
 // Passes each row of a CSV file to `handle`: its index in `records(text)`, which only invariants
 // need, its line, and its cells in the order of `columns`. The file may have other columns too.
 pub fn each_row(text: Str, columns: [Str], handle: fn(Int, Int, [Str]) fails Mistake) {
   {
     var reader = csv.named_reader(text, ',')
     proof csv.table_splits_at_first_record(reader.names, csv.without_bom(text, true), ',')
+    check_header(reader.names)
     positions = columns.map(
       column => reader.names.find_where(found => found == column)
         else fail BadLine { line: 1, message: "there's no column named {column}" }
@@ -57,6 +60,7 @@ pub fn each_row(text: Str, columns: [Str], handle: fn(Int, Int, [Str]) fails Mis
 
       // Spreadsheets leave such rows.
       if reader.row.all(written => written.is_blank()) { continue }
+      check_quotes(reader.row, reader.line)
       cells = positions.map(at => unicode.trim(reader.row[at]))
       prove every at, column in columns { cells[at] == cell(text, all[done - 1], column) }
       handle(done - 1, reader.line, cells) catch mistake {
@@ -65,6 +69,32 @@ pub fn each_row(text: Str, columns: [Str], handle: fn(Int, Int, [Str]) fails Mis
     }
   } catch csv.ParseError(e) {
     fail BadLine { line: e.line, message: "{e.kind.message()}" }
+  }
+}
+
+// A file whose lines all end in an odd line break would be read as one long header. A quoted
+// heading may have CR LF in it.
+fn check_header(names: [Text]) {
+  if names.any(heading => heading.replace("\r\n", "\n").chars.any(is_line_break)) {
+    fail odd_line_break(1)
+  }
+
+  check_quotes(names, 1)
+}
+
+// Two stray quote marks in a column, such as ditto marks, make one cell of all that's between them.
+// Unlike a note of several lines, it starts with the rest of its row, and ends with the start of
+// another.
+fn check_quotes(row: [Text], line: Int) {
+  for at, written in row {
+    (first_line, some(rest)) = written.cut('\n') else continue
+    last_line = rest.cut_last('\n').1 else rest
+    if first_line.count(",") >= row.size - 1 - at and last_line.count(",") >= at {
+      fail BadLine {
+        line,
+        message: "a quoted cell runs on into what looks like another row, which would be lost",
+      }
+    }
   }
 }
 

@@ -51,6 +51,11 @@ test "every row that was typed is read, or else the file is malformed and refuse
   }
 }
 
-test "a heading or a note may have several lines, with commas" {
-  expect ids_in("id,yen,\"our\nnote\"\n1,5,\"1,200,000\nwas 1,500,000\"\n2,6,") == ["1", "2"]
+test "a heading or a note may have several lines, unless they could be rows" {
+  note = "\"1,200,000\nwas 1,500,000\""
+  heading = each("\"our\nnote\"", "\"our\r\nnote\"")
+  expect ids_in("id,supplier,date,yen,{heading}\n1,a,b,5,{note}\n2,a,b,6,") == ["1", "2"]
+
+  // With only three columns, the note's second line has as many cells as a row.
+  expect ids_in("id,yen,{heading}\n1,5,{note}\n2,6,") is none
 }

@@ -255,8 +255,7 @@ test "no payment is made from a list of holidays that could be misread" with sce
   })
 }
 
-const hidden_row =
-  "a quote mark here isn't closed until a later row, which would be lost inside this cell"
+const hidden_row = "a quoted cell runs on into what looks like another row, which would be lost"
 
 test "no row is lost inside another" with scenarios {
   with_samples(() => {
