@@ -51,6 +51,11 @@ test "a row that can't be paid is refused, with its line" {
   expect summary("") == "1: there's no column named supplier"
 }
 
+test "an invoice that's typed again in another way isn't paid twice" {
+  again = each("１", "1\u{200b}")
+  expect after_one_row("Aoki,{again},2027-01-04,5") == "3: \"{again}\" is already on line 2"
+}
+
 test "a damaged file is read or refused, with no panic" (position: u16, replacement: Text) {
   bytes = sample.bytes
   at = Int(position) % bytes.size

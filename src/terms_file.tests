@@ -60,6 +60,11 @@ test "terms that could be read in two ways are refused" {
     == "14: these terms already have a step for large totals"
 }
 
+test "a supplier can't get a second account by being typed in another width" {
+  expect problem_in(sample + "supplier ガス商事\nsupplier ｶﾞｽ商事")
+    == `14: "ｶﾞｽ商事" is already on line 13`
+}
+
 test "a step can't hide in a comment, behind a bare carriage return" {
   expect problem_in(sample + "# Large totals\rabove 1 yen, hold back 1% for 1 month")
     == "13: a line has to end in LF or CR LF, and this has another line break in it"
