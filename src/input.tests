@@ -59,3 +59,52 @@ test "a heading or a note may have several lines, unless they could be rows" {
   // With only three columns, the note's second line has as many cells as a row.
   expect ids_in("id,yen,{heading}\n1,5,{note}\n2,6,") is none
 }
+
+// Each row is one letter to a reader.
+table Letter | usual: Str | other_case: Str | other_width: Str {
+  a          | "A"        | "a"             | "ａ"
+  one        | "1"        | "1"             | "１"
+  zero       | "0"        | "0"             | "０"
+  hyphen     | "-"        | "-"             | "－"
+  ka         | "カ"       | "カ"            | "ｶ"
+  ga         | "ガ"       | "ガ"            | "ｶﾞ"
+  kanji      | "葛"       | "葛"            | "葛"
+}
+
+table Unseen         | typed: Str {
+  nothing            | ""
+  zero_width_space   | "\u{200b}"
+  soft_hyphen        | "\u{ad}"
+  byte_order_mark    | "\u{feff}"
+  variation_selector | "\u{e0100}"
+}
+
+type Style = usual | other_case | other_width
+data Keystroke { letter: Letter, style: Style, then: Unseen }
+
+fn Keystroke.typed(self) -> Text {
+  letter = match @style {
+    :usual => @letter.usual
+    :other_case => @letter.other_case
+    :other_width => @letter.other_width
+  }
+
+  "{letter}{@then.typed}"
+}
+
+fn is_repeat(first: Str, second: Str) -> Bool {
+  var lines = Map<Text, Int>()
+  note_once(edit lines, first, 1)
+  note_once(edit lines, second, 2) catch _ { return true }
+  false
+}
+
+test "a name is a repeat exactly when it reads the same, however it was typed" (
+  keystrokes: List<Keystroke>,
+  others: List<Letter>,
+) {
+  typed = keystrokes.map(key => key.typed()).join("")
+  letters = keystrokes.map(key => key.letter)
+  expect is_repeat(letters.map(letter => letter.usual).join(""), typed)
+  expect is_repeat(others.map(letter => letter.usual).join(""), typed) == (others == letters)
+}
