@@ -44,6 +44,9 @@
 - Terms with no old code aren't compared. `compare` says so, and `audit` leaves their invoices out.
 - Suppliers, names of terms and invoice numbers are matched without regard to case. A supplier is
   under one set of terms, and may use an invoice number only once in a file.
+- A name or a number is also a repeat if it differs only in width or form, as Ａ－１ does from A-1
+  and ① from 1, or by invisible characters. An invoice still has to spell its supplier as the terms
+  do, apart from case.
 - A line with a bare carriage return or another line break inside it is refused in the holidays
   and the terms, even if it's a comment. So is such a header in a CSV file.
 - A quoted CSV cell may have several lines, unless its first and last lines have enough commas to

@@ -139,10 +139,24 @@ pub fn name(text: Str) -> Text {
 
 // Notes the line that a name is on, and fails if an earlier line had it.
 pub fn note_once(edit lines: Map<Text, Int>, given: Str, line: Int) {
-  first = lines.get_or_insert(unicode.name_key(given), line)
+  first = lines.get_or_insert(as_read(given), line)
   if first != line {
     fail Mistake { message: "\"{given}\" is already on line {first}" }
   }
+}
+
+// What a reader sees in a name, whatever its case, its width and the invisible characters in it.
+// It starts from the key that finds a supplier's account, so names that share that key are repeats.
+fn as_read(given: Str) -> Text {
+  key = unicode.name_key(given)
+  if key.is_ascii() { return key }
+
+  var visible = ""
+  for char in key.chars {
+    if not unicode.is_default_ignorable(char) { visible.push_char(char) }
+  }
+
+  unicode.name_key(unicode.nfkc(visible))
 }
 
 // Reads whole yen, such as -500 or 1,200,000. Commas have to be in the right places, since
