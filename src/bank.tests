@@ -48,6 +48,9 @@ test "a line that may mean several holidays is refused, so that none is lost" {
     "2027-02-24 closed until the 26th",
     "2027-02-24 ～２６日 休業",
     "2027-02-24, 3 days",
+    "2027-02-25 ～二十六日",
+    "2029-01-01 正月三が日",
+    "2027-02-24 ～金曜",
   )
   expect Calendar.parse("2027-01-01\n{line}") fails input.BadLine { line: 2, .. }
 }
