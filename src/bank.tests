@@ -55,6 +55,50 @@ test "a line that may mean several holidays is refused, so that none is lost" {
   expect Calendar.parse("2027-01-01\n{line}") fails input.BadLine { line: 2, .. }
 }
 
+type LastDay = Int where 2 <= it <= 31
+type Writing = ascii | full_width | kanji | kanji_digits | circled
+
+fn written(number: LastDay, writing: Writing) -> Text {
+  kanji = "〇一二三四五六七八九".char_list()
+  match writing {
+    :ascii => "{number}"
+    :full_width => in_digits(number, "０１２３４５６７８９".char_list())
+    :kanji_digits => in_digits(number, kanji)
+    :kanji => {
+      tens = if number >= 20 { "{kanji[number / 10]}十" } else if number >= 10 { "十" } else { "" }
+      if number % 10 == 0 { tens } else { "{tens}{kanji[number % 10]}" }
+    }
+    :circled => "{"①②③④⑤⑥⑦⑧⑨⑩⑪⑫⑬⑭⑮⑯⑰⑱⑲⑳㉑㉒㉓㉔㉕㉖㉗㉘㉙㉚㉛".char_list()[number - 1]}"
+  }
+}
+
+fn in_digits(number: LastDay, digits: [Char]) -> Text {
+  if number < 10 { "{digits[number]}" } else { "{digits[number / 10]}{digits[number % 10]}" }
+}
+
+test "a line that gives a last day has it as a holiday or is refused, however it's written" (
+  last: LastDay,
+  writing: Writing,
+) {
+  calendar = Calendar.parse("2027-01-01 {written(last, writing)}日まで") catch _ { return }
+  expect calendar.holidays.has(day("2027-01-{last.zero_pad(2)}"))
+}
+
+test "a line with the sign for a range is refused" {
+  expect Calendar.parse("2027-02-24 {each("~", "～", "〜")} Friday") fails input.BadLine { .. }
+}
+
+test "the name of every Japanese bank holiday is accepted" {
+  names = """
+    元日 成人の日 建国記念の日 天皇誕生日 春分の日 昭和の日 憲法記念日 みどりの日 こどもの日
+    海の日 山の日 敬老の日 秋分の日 スポーツの日 文化の日 勤労感謝の日 振替休日 国民の休日
+    大晦日 年末年始 銀行休業日
+    """
+  for name in names.words() {
+    expect Calendar.parse("2027-01-01 {name}").holidays.keys() == [day("2027-01-01")]
+  }
+}
+
 test "a holiday can't hide behind a line ending that isn't read as one" {
   first = each("2027-02-24 Closed", "2027-02-24", "# Ours")
   ending = each("\r", "\u{b}", "\u{c}", "\u{85}", "\u{2028}", "\u{2029}")
