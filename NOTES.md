@@ -11,8 +11,10 @@
   then, so that payment moves later instead.
 - **Are weekends bank holidays?** They're taken to be, listed or not, as at Japanese banks.
 - **May a holiday's name have a number in it?** "To the 26th" can't be told from "day 2" for
-  sure, and a lost holiday would get a payment. So a digit after the date is refused, in any
-  script. More days that are given only in words or kanji are still taken for a name.
+  sure, and a lost holiday would get a payment. So a number after the date is refused, in any
+  script or in kanji, and so is ~ or ～. More days that are given only in words, as in
+  `2027-02-25 to Friday` or `2027-12-31 年末年始`, are still taken for a name, and the later days can
+  get a payment. Allowing names only in comments would end that, but refuse lists that work today.
 - **What if returns make a period's total zero or negative?** It's shown as one payment of that
   amount, for a clerk to settle. It isn't carried into the next period.
 

@@ -48,8 +48,8 @@ Each set needs at least one `close` step, and one holiday step, which says `earl
 An invoice goes to the first closing on or after its date, and each supplier has its own totals.
 
 - **Holidays:** a date such as 2027-01-01 on each line, which a name may follow. The name can't
-  have a digit, so a range such as `2027-02-24 to 2027-02-26` is refused: give each day a line.
-  Weekends needn't be listed. Here and in the terms, a line that starts with # is a comment.
+  have a number or a ~, so a range such as `2027-02-24 to 2027-02-26` is refused: give each day a
+  line. Weekends needn't be listed. Here and in the terms, a line that starts with # is a comment.
 - **Invoices:** CSV with the columns supplier, invoice, date and yen. A return has negative yen.
 - **Codes:** CSV with the columns supplier and code. A code is the closing day, the months until
   payment and the pay day, with 30 for a month end, as in 20 1 30 without the spaces.
@@ -97,8 +97,8 @@ library. Both the code and the claims use Stet's unicode library to trim text an
   they were read.
 - Refusing a repeated invoice number, a line break such as a bare carriage return, and stray quote
   marks that would join rows. The proofs start from the rows as CSV defines them.
-- Refusing a holiday's name with a number that isn't a whole date. Days that a name gives only in
-  words aren't noticed.
+- Refusing a holiday's name with a ~, or a number that isn't a whole date. Days that a name gives
+  only in words aren't noticed.
 - That good input isn't refused.
 - main, which opens the files, passes them on, and prints the report and the warning.
 - The other columns of `schedule` and `audit`, the order of `audit`'s rows, and which cause a

@@ -53,17 +53,26 @@ fn parse_holiday(line: Str) -> Date {
   (written, _) = first_word.cut(',')
   date = input.date(written)
 
-  // A number may mean more days, as in "to 2027-02-26" or "until the 26th", and they'd be lost.
-  if has_digit(line[written.size..]) {
-    fail Mistake { message: "each holiday needs its own line, and its name can't have a digit" }
+  // More days, as in "to 2027-02-26" or "～二十六日", would be lost in the name.
+  if may_mean_more_days(line[written.size..]) {
+    fail Mistake {
+      message: "each holiday needs its own line, and its name can't have a number or a ~",
+    }
   }
 
   date
 }
 
-// Digits of any script count. The proof that no date is lost needs 0 to 9 tested as bytes.
-fn has_digit(text: Str) -> Bool {
-  text.bytes.any(byte => byte.is_digit()) or text.chars.any(unicode.is_digit)
+// The proof that no date is lost needs 0 to 9 tested as bytes.
+fn may_mean_more_days(name: Str) -> Bool {
+  name.bytes.any(byte => byte.is_digit())
+    or name.chars.any(char => is_numeral(char) or char is '~' | '～' | '〜')
+}
+
+// Unicode counts the kanji for numbers as letters.
+fn is_numeral(char: Char) -> Bool {
+  unicode.category(char) is :decimal_number | :letter_number | :other_number
+    or char is '一' | '二' | '三' | '四' | '五' | '六' | '七' | '八' | '九' | '十'
 }
 
 // Returns those of `years` that have no holiday. Every year has some, so the list has run out.

@@ -76,12 +76,11 @@ fn in_digits(number: LastDay, digits: [Char]) -> Text {
   if number < 10 { "{digits[number]}" } else { "{digits[number / 10]}{digits[number % 10]}" }
 }
 
-test "a line that gives a last day has it as a holiday or is refused, however it's written" (
+test "a line that gives a last day is refused, however its number is written" (
   last: LastDay,
   writing: Writing,
 ) {
-  calendar = Calendar.parse("2027-01-01 {written(last, writing)}日まで") catch _ { return }
-  expect calendar.holidays.has(day("2027-01-{last.zero_pad(2)}"))
+  expect Calendar.parse("2027-01-01 {written(last, writing)}日まで") fails input.BadLine { .. }
 }
 
 test "a line with the sign for a range is refused" {

@@ -245,8 +245,9 @@ test "a mistake in a file is named by its file and line" with scenarios {
 test "no payment is made from a list of holidays that could be misread" with scenarios {
   with_samples(() => {
     write_file("holidays", "2027-02-24 to 2027-02-26 closed\n")
-    expect run_command(schedule_command)
-      == refused("holidays:1: each holiday needs its own line, and its name can't have a digit")
+    expect run_command(schedule_command) == refused(
+      "holidays:1: each holiday needs its own line, and its name can't have a number or a ~"
+    )
 
     write_file("holidays", "2027-01-01 New Year's Day\r2027-02-26 Closed\r")
     expect run_command(schedule_command) == refused(
