@@ -56,4 +56,5 @@
 - A repeated invoice, an unknown supplier or any other mistake stops the command before it prints.
   So does a payment after the year 9999, or a total that doesn't fit in 64 bits.
 - CSV output is for a spreadsheet: it starts with a byte-order mark, and a cell that could run as
-  a formula gets a ' before it.
+  a formula gets a ' before it. So does a name or an invoice number that a spreadsheet might take
+  for a number, such as 00123, 3-12 or E-5.

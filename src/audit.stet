@@ -148,7 +148,7 @@ fn report_on(take all: List<List<Entry>>) -> Report {
   }
 
   rows = wrong_entries(all).map(entry => entry.cells())
-  report.add_csv(header, rows)
+  report.add_csv(header, ["terms", "supplier", "invoice"], rows)
   report
 }
 

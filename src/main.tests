@@ -65,7 +65,7 @@ test "schedule lists each payment" with scenarios {
       2027-04-26,Doi Textiles,275000,1 of 1,2027-04-25,2027-03-31,275000,D-31
       2027-04-30,Aoki Steel,500000,2 of 2,2027-04-30,2027-01-20,1250001,A-101 / A-102
       2027-04-30,千葉製紙,54000,1 of 1,2027-04-30,2027-03-20,54000,C-7
-      2027-04-30,Endo Foods,33000,1 of 1,2027-05-05,2027-04-15,33000,E-5
+      "2027-04-30","Endo Foods","33000","1 of 1","2027-05-05","2027-04-15","33000","'E-5"
       2027-05-25,Doi Textiles,110000,1 of 1,2027-05-25,2027-04-30,110000,D-32 / D-33
       2027-07-26,Doi Textiles,64000,1 of 1,2027-07-25,2027-06-30,64000,D-34
       """)
@@ -208,7 +208,7 @@ test "audit lists the invoices that the old routine pays wrongly, and no others"
       Twentieth,due on the 30th of a 31-day month,Aoki Steel,A-103,2027-02-01,96800,2027-03-30,2027-03-31,
       Month end,due on a bank holiday or a weekend,Doi Textiles,D-34,2027-06-10,64000,2027-07-25,2027-07-26,
       Month end,dated the 31st and missed the month-end closing,Doi Textiles,D-31,2027-03-31,275000,2027-05-25,2027-04-26,
-      Twice a month,in a closing that the old code has no room for,Endo Foods,E-5,2027-04-09,33000,2027-05-20,2027-04-30,
+      "Twice a month","in a closing that the old code has no room for","Endo Foods","'E-5","2027-04-09","33000","2027-05-20","2027-04-30",""
       """)
   })
 }

@@ -18,11 +18,14 @@ pub fn Report.rely_on(edit self, day: PayDay) {
   @pay_years.add(day.date.year)
 }
 
-pub fn Report.add_csv(edit self, header: [Text], rows: [List<Text>]) {
+// `name_columns` are those that a spreadsheet mustn't take for numbers or dates, as it would 00123.
+pub fn Report.add_csv(edit self, header: [Text], name_columns: [Str], rows: [List<Text>]) {
   require header.size > 0, every cells in rows { cells.size > 0 }
   claim if old @text == "" { is_csv_of(@text, header, rows) }
 
-  var writer = csv.Writer.for_people(',', line_ending: :lf)
+  formats: List<csv.ColumnFormat> =
+    header.map(column => if name_columns.has(column) { :words } else { :general })
+  var writer = csv.Writer.for_people(',', formats, line_ending: :lf)
   writer.write_row(header)
   spec table = [header] + rows
   proof csv.written_table_grows(writer.pending_text(), "", table, 0, writer)

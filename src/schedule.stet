@@ -24,7 +24,7 @@ pub fn schedule(accounts: [Account], calendar: Calendar) -> Report {
   rows = rows_by_date(accounts, calendar)
   var report = Report {}
   for row in rows { report.rely_on(row.payment.day) }
-  report.add_csv(header, rows.map(row => row.cells))
+  report.add_csv(header, ["supplier", "invoices"], rows.map(row => row.cells))
   report
 }
 
