@@ -35,6 +35,11 @@ test "a list of holidays may have names, comments and repeats, in any order" {
   expect Calendar.parse(text) == new_year()
 }
 
+test "any space may come between a holiday and its name" {
+  expect Calendar.parse("2026-12-31\n2027-01-01{each(" ", "\t", "\u{3000}", "\u{a0}")}元日")
+    == new_year()
+}
+
 test "a holiday that isn't a date is refused" {
   expect Calendar.parse(
     "2027-01-01\n{each("2027-02-30", "2027/1/1", "2027-01-011")}"
