@@ -49,8 +49,7 @@ fn parse_holiday(line: Str) -> Date {
     every at in 1..line.size - 9 { time.parsed_date(line[at..at + 10]) is none }
   }
 
-  (first_word, _) = line.cut(' ')
-  (written, _) = first_word.cut(',')
+  (written, _) = unicode.split_prefix_where(line, char => not char.is_space() and char != ',')
   date = input.date(written)
 
   // More days, as in "to 2027-02-26" or "～二十六日", would be lost in the name.
