@@ -15,6 +15,17 @@
   script or in kanji, and so is ~ or ～. More days that are given only in words, as in
   `2027-02-25 to Friday` or `2027-12-31 年末年始`, are still taken for a name, and the later days can
   get a payment. Allowing names only in comments would end that, but refuse lists that work today.
+- **How far does the list of holidays reach?** A year counts as covered if it has any holiday. So
+  a list that ends in January, or with the financial year, gets no warning, and a payment can fall
+  in Golden Week. The file could be made to state its last day instead.
+- **Are 012 and 12 the same invoice, or A-1 and Aー1?** They're taken to be different, so both are
+  paid. Matching more loosely would refuse a supplier that really uses both.
+- **Must a file end with a line break?** It needn't, since many editors write none. So a file that
+  was cut short in its last amount is paid as it stands: 82 yen for 820000.
+- **Is a four-digit code a slip?** It's taken to have lost its leading zero, so 2013, typed for
+  20130, closes on the 2nd. Asking for all five digits would refuse codes saved by a spreadsheet.
+- **Should every invoice number get a ' in the reports?** Excel shows the mark, so only those that
+  look like numbers get one. It may still change others, such as MAR12, R9.1.8 or ００７.
 - **What if returns make a period's total zero or negative?** It's shown as one payment of that
   amount, for a clerk to settle. It isn't carried into the next period.
 
