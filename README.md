@@ -79,8 +79,8 @@ These hold for any input that isn't refused.
 - `audit` lists an invoice, once, exactly when its supplier has an old code, and either the old
   routine's answer isn't the day that `schedule` has for it or its total is split. The row has its
   supplier, its number and that day.
-- For each date that `compare` is given, it finds the routine's answer and the day that the terms
-  name, and marks a difference exactly when they aren't the same day.
+- Comparing a set of terms on some dates finds, for each date, the routine's answer and the day that
+  the terms name, and marks a difference exactly when they aren't the same day.
 - `schedule` and `audit` note the year that each payment they work out is due in, and the year that
   it's moved to. Of such years, those with no listed holiday are picked out for the warning.
 
@@ -103,7 +103,9 @@ library. Both the code and the claims use Stet's unicode library to trim text an
 - main, which opens the files, passes them on, and prints the report and the warning.
 - The other columns of `schedule` and `audit`, the order of `audit`'s rows, and which cause a
   difference is given.
+- That `compare` makes that comparison for each set of terms, with the right dates and holidays.
 - The text of `compare`, with its runs of dates, and the years that it warns of.
+- Marking names and invoice numbers so that a spreadsheet keeps them. No test opens a spreadsheet.
 - The C routine, and turning dates into its numbers and back. It runs in a sandbox, with no files
   and no network.
 
