@@ -170,6 +170,99 @@ test "audit warns even if it lists nothing, since a missing holiday may be why" 
   })
 }
 
+fn start_warning(first: Str) -> Text {
+  "duedates: warning: the listed holidays start on {first}, so only weekends count before that\n"
+}
+
+fn end_warning(last: Str) -> Text {
+  "duedates: warning: the listed holidays end on {last}, so only weekends count after that\n"
+}
+
+const schedule_header = "\u{feff}pay_on,supplier,yen,part,agreed_day,closes,period_total,invoices"
+const audit_header = "\u{feff}terms,cause,supplier,invoice,date,yen,old_day,new_day,second_part"
+
+test "a payment after a list that ends with the financial year gets a warning" with scenarios {
+  with_samples(() => {
+    write_file(
+      "terms",
+      """
+        terms Fifth
+          close at month end, pay 1 month later on day 5
+          on a bank holiday, pay earlier
+          old code 30105
+          supplier Aoki
+        """,
+    )
+
+    write_file("holidays", "2027-01-01\n2027-01-11\n2027-02-11\n2027-02-23\n2027-03-22\n")
+    write_invoices("Aoki,A-1,2027-04-10,100000")
+    stderr = end_warning("2027-03-22")
+    row = "2027-05-05,Aoki,100000,1 of 1,2027-05-05,2027-04-30,100000,A-1"
+    expect run_command(schedule_command)
+      == CommandResult { stdout: "{schedule_header}\n{row}\n", stderr }
+    expect run_command(audit_command) == CommandResult { stdout: "{audit_header}\n", stderr }
+  })
+}
+
+// The second part of this invoice is due on Friday, December 31, 2027.
+fn write_split_invoice() {
+  write_file(
+    "terms",
+    """
+      terms Twentieth
+        close on day 20, pay 1 month later at month end
+        on a bank holiday, pay earlier
+        above 1,000,000 yen, hold back 40% for 2 months
+        old code 20130
+        supplier Doi
+      """,
+  )
+
+  write_invoices("Doi,D-1,2027-09-10,2000001")
+}
+
+test "a second part after the last listed holiday gets a warning" with scenarios {
+  with_samples(() => {
+    write_split_invoice()
+    write_file("holidays", "2027-01-01\n2027-11-03\n2027-11-23\n")
+    result = run_command(schedule_command)
+    expect result.exit_code == 0 and result.stderr == end_warning("2027-11-23")
+    expect result.stdout == """
+      {schedule_header}
+      2027-10-29,Doi,1200001,1 of 2,2027-10-31,2027-09-20,2000001,D-1
+      2027-12-31,Doi,800000,2 of 2,2027-12-31,2027-09-20,2000001,D-1
+
+      """
+    expect run_command(audit_command).stderr == end_warning("2027-11-23")
+  })
+}
+
+test "a payment before the first listed holiday gets a warning" with scenarios {
+  with_samples(() => {
+    write_file(
+      "terms",
+      """
+        terms Twenty-third
+          close on day 20, pay 1 month later on day 23
+          on a bank holiday, pay later
+          old code 20123
+        """,
+    )
+
+    write_file("holidays", "2027-04-29\n2027-05-03\n2028-03-20\n")
+    result = run_command(compare_command)
+    expect result.exit_code == 0 and result.stderr == start_warning("2027-04-29")
+    expect result.stdout == """
+      Twenty-third (old code 20123): 92 of 365 invoice dates differ
+        due on a bank holiday or a weekend: 92 dates
+          2027-03-21 to 2027-04-20  old 2027-05-23  new 2027-05-24 (moved from 2027-05-23)
+          2027-08-21 to 2027-09-20  old 2027-10-23  new 2027-10-25 (moved from 2027-10-23)
+          2027-11-21 to 2027-12-20  old 2028-01-23  new 2028-01-24 (moved from 2028-01-23)
+
+      """
+  })
+}
+
 test "invoices that can't be paid are refused" with scenarios {
   with_samples(() => {
     write_invoices("Aoki Steel,1,9999-12-01,5")
