@@ -1,5 +1,7 @@
 // These tests run the real main on a simulated machine, which has the files in sample/.
+import time { Date }
 import server/scenarios { CommandResult, run_command, start_command, write_file }
+import ./samples { day }
 
 const sample_codes: [u8] = embed "../sample/codes.csv"
 const sample_terms: [u8] = embed "../sample/terms.txt"
@@ -260,6 +262,112 @@ test "a payment before the first listed holiday gets a warning" with scenarios {
           2027-11-21 to 2027-12-20  old 2028-01-23  new 2028-01-24 (moved from 2028-01-23)
 
       """
+  })
+}
+
+// Drawn pay days and holidays are all near the turn of a month, so that they often meet.
+type Month = Int where 0 <= it <= 25
+type InvoiceMonth = Int where 0 <= it <= 11
+type Nearby = Int where -2 <= it <= 2
+type DrawnPayDay = first | second | last
+
+data Holiday { month: Month, nearby: Nearby }
+data Trade { pay_day: DrawnPayDay, shift: Shift, bills: List<(InvoiceMonth, Bool)> }
+
+fn month_start(month: Int) -> Date {
+  day("2027-01-01").plus_months(month) else panic("it's in the calendar")
+}
+
+fn Holiday.date(self) -> Date {
+  month_start(@month).plus_days(@nearby) else panic("it's in the calendar")
+}
+
+fn write_holidays(dates: [Date]) {
+  write_file("holidays", dates.map(date => "{date}\n").join(""))
+}
+
+// The old code has these terms right, so audit leaves many invoices out. The large ones are split.
+fn Trade.write(self) {
+  (words, digits) = match @pay_day {
+    :first => ("on day 1", "01")
+    :second => ("on day 2", "02")
+    :last => ("at month end", "30")
+  }
+
+  write_file(
+    "terms",
+    """
+      terms Drawn
+        close on day 20, pay 1 month later {words}
+        on a bank holiday, pay {@shift.name}
+        above 1,000 yen, hold back 40% for 2 months
+        old code 201{digits}
+        supplier Aoki
+      """,
+  )
+
+  var rows = List<Text>()
+  for number, (month, is_large) in @bills {
+    rows.push("Aoki,{number},{month_start(month)},{if is_large { 2000 } else { 1 }}")
+  }
+
+  write_invoices(rows.join("\n"))
+}
+
+// Takes the days that payments are due on and moved to from a schedule.
+fn model_warnings(holidays: [Date], scheduled: Str) -> Text {
+  var years = List<Int>(), start = "", end = ""
+  for row in scheduled.lines()[1..] {
+    cells = row.replace("\"", "").split(',').map(cell => "{cell}")
+    for date in [day(cells[0]), day(cells[4])] {
+      in_order = holidays.sorted()
+      if not holidays.any(holiday => holiday.year == date.year) {
+        years.push_unique(date.year)
+      } else if date < in_order[0] {
+        start = start_warning("{in_order[0]}")
+      } else if date > in_order[in_order.size - 1] {
+        end = end_warning("{in_order[in_order.size - 1]}")
+      }
+    }
+  }
+
+  listed = years.sorted().map(year => "{year}").join(", ")
+  "{if years.is_empty() { "" } else { warning(listed) }}{start}{end}"
+}
+
+test "schedule and audit warn of just the days that the holidays don't cover" (
+  trade: Trade,
+  listed: List<Holiday>,
+) with scenarios {
+  with_samples(() => {
+    holidays = listed.map(holiday => holiday.date())
+    write_holidays(holidays)
+    trade.write()
+
+    scheduled = run_command(schedule_command)
+    expect scheduled.exit_code == 0
+    expect scheduled.stderr == model_warnings(holidays, scheduled.stdout)
+    expect run_command(audit_command).stderr == scheduled.stderr
+  })
+}
+
+test "wherever a list of holidays is cut, a report is as it was or comes with a warning" (
+  trade: Trade,
+  from: Holiday,
+  to: Holiday,
+) with scenarios {
+  with_samples(() => {
+    whole = day("2026-12-01").through(day("2029-02-28")).filter(date => date.day is not 3..=27)
+    trade.write()
+    for command in [schedule_command, audit_command, compare_command] {
+      write_holidays(whole)
+      right = run_command(command)
+      expect right.exit_code == 0 and right.stderr == ""
+
+      write_holidays(whole.filter(date => from.date() <= date <= to.date()))
+      cut = run_command(command)
+      expect cut.stdout == right.stdout or cut.stderr.starts_with("duedates: warning: ")
+    }
   })
 }
 
