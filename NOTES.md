@@ -15,9 +15,6 @@
   script or in kanji, and so is ~ or ～. More days that are given only in words, as in
   `2027-02-25 to Friday` or `2027-12-31 年末年始`, are still taken for a name, and the later days can
   get a payment. Allowing names only in comments would end that, but refuse lists that work today.
-- **How far does the list of holidays reach?** A year counts as covered if it has any holiday. So
-  a list that ends in January, or with the financial year, gets no warning, and a payment can fall
-  in Golden Week. The file could be made to state its last day instead.
 - **Are 012 and 12 the same invoice, or A-1 and Aー1?** They're taken to be different, so both are
   paid. Matching more loosely would refuse a supplier that really uses both.
 - **Must a file end with a line break?** It needn't, since many editors write none. So a file that
@@ -38,6 +35,8 @@
 6. Every invoice date that the old routine pays on the wrong day is reported, once, and no other.
 7. A period is paid in the month, on the day and with the holiday shift that its own terms name.
 8. Each row of the invoice file reaches one account, and each payment reaches the schedule once.
+9. If a payment is due on, or moved to, a day before the first listed holiday or after the last,
+   there's a warning.
 
 ## Other rules
 - In a month that's too short for it, a closing day or a pay day is the month's last day. If two
@@ -48,8 +47,11 @@
 - A total is split only if it's strictly above the threshold. The odd yen goes with the first
   part, and a second part of less than a yen isn't paid apart. The second part has the same pay
   day of the month, and its own holiday shift.
-- A payment that's due in, or moved into, a year with no listed holiday at all gets a warning on
-  standard error. `audit` warns even if it doesn't list that payment's invoices.
+- Each warning about the holidays comes once at most, in the order years, start, end. A day in a
+  year with no holiday causes only the first.
+- The warnings count every payment that a command works out. For `audit` that includes second parts
+  and invoices that it doesn't list, and for `compare` the first part's day of every compared date.
+  Neither works out payments under terms with no old code.
 - Each difference gets one cause. If a month end and a holiday both apply, it's the month end,
   and `compare` shows the holiday as "moved from".
 - `compare` has no amounts, so it compares the first part's day, and only mentions the split.

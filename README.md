@@ -54,6 +54,14 @@ An invoice goes to the first closing on or after its date, and each supplier has
 - **Codes:** CSV with the columns supplier and code. A code is the closing day, the months until
   payment and the pay day, with 30 for a month end, as in 20 1 30 without the spaces.
 
+A list of holidays covers only the days from its earliest date through its latest, in whatever order
+its lines come, so listing January 1 and December 31 covers a whole year. If a payment is due on, or
+moved to, a day outside the list or in a year with no holiday, `schedule`, `audit` and `compare`
+warn on standard error. The report and the exit code stay the same. A holiday that's missing inside
+a list isn't noticed.
+
+    duedates: warning: the listed holidays end on 2027-03-22, so only weekends count after that
+
 ## What's proved
 These hold for any input that isn't refused.
 
@@ -81,8 +89,10 @@ These hold for any input that isn't refused.
   supplier, its number and that day.
 - Comparing a set of terms on some dates finds, for each date, the routine's answer and the day that
   the terms name, and marks a difference exactly when they aren't the same day.
-- `schedule` and `audit` note the year that each payment they work out is due in, and the year that
-  it's moved to. Of such years, those with no listed holiday are picked out for the warning.
+- `schedule` and `audit` note the day that each payment they work out is due on, and the day that
+  it's moved to.
+- A report has a warning exactly when a noted day is before the first listed holiday, after the
+  last, or in a year with none.
 
 The proofs of `schedule` and `audit` end at the CSV text, and rely on the claims of Stet's csv
 library. Both the code and the claims use Stet's unicode library to trim text and to match names.
@@ -100,11 +110,12 @@ library. Both the code and the claims use Stet's unicode library to trim text an
 - Refusing a holiday's name with a ~, or a number that isn't a whole date. Days that a name gives
   only in words aren't noticed.
 - That good input isn't refused.
-- main, which opens the files, passes them on, and prints the report and the warning.
+- main, which opens the files, passes them on, and prints the report and the warnings.
+- The words of the warnings, and their order.
 - The other columns of `schedule` and `audit`, the order of `audit`'s rows, and which cause a
   difference is given.
 - That `compare` makes that comparison for each set of terms, with the right dates and holidays.
-- The text of `compare`, with its runs of dates, and the years that it warns of.
+- The text of `compare`, with its runs of dates, and the days that it warns of.
 - Marking names and invoice numbers so that a spreadsheet keeps them. No test opens a spreadsheet.
 - The C routine, and turning dates into its numbers and back. It runs in a sandbox, with no files
   and no network.

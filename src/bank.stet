@@ -74,14 +74,41 @@ fn is_numeral(char: Char) -> Bool {
     or char is '一' | '二' | '三' | '四' | '五' | '六' | '七' | '八' | '九' | '十'
 }
 
-// Returns those of `years` that have no holiday. Every year has some, so the list has run out.
-pub fn Calendar.unlisted_years(self, years: Set<Int>) -> List<Int> {
+// Returns the years of `days` that have no holiday. Every year has some, so the list has run out.
+pub fn Calendar.unlisted_years(self, days: Set<Date>) -> List<Int> {
   claim every year: Int {
-    result.has(year) == (years.has(year) and every date in @holidays { date.year != year })
+    result.has(year) == (has_day_in(days, year) and not has_day_in(@holidays, year))
   }
 
-  listed = Set.of(@holidays.map(date => Int(date.year)))
-  years.difference(listed).keys().sorted()
+  years_of(days).difference(years_of(@holidays)).keys().sorted()
+}
+
+fn years_of(dates: Set<Date>) -> Set<Int> { Set.of(dates.map(date => Int(date.year))) }
+
+// Returns the first holiday, if one of `days` is earlier in its year.
+pub fn Calendar.late_start(self, days: Set<Date>) -> Date? {
+  claim every first: Date {
+    (result == first)
+      == (@holidays.has(first)
+        and (every holiday in @holidays { first <= holiday })
+        and any day in days { day.year == first.year and day < first })
+  }
+
+  first = try @holidays.keys().min()
+  if days.any(day => day.year == first.year and day < first) { first } else { none }
+}
+
+// Returns the last holiday, if one of `days` is later in its year.
+pub fn Calendar.early_end(self, days: Set<Date>) -> Date? {
+  claim every last: Date {
+    (result == last)
+      == (@holidays.has(last)
+        and (every holiday in @holidays { holiday <= last })
+        and any day in days { day.year == last.year and last < day })
+  }
+
+  last = try @holidays.keys().max()
+  if days.any(day => day.year == last.year and last < day) { last } else { none }
 }
 
 fn Calendar.is_open(self, date: Date) -> Bool { date.weekday() <= 5 and not @holidays.has(date) }
@@ -147,6 +174,17 @@ fn Calendar.first_open_day(self, from: Date) -> Date? {
 
 pub spec fn is_bank_day(calendar: Calendar, date: Date) -> Bool {
   not calendar.holidays.has(date) and date.weekday() is not 6 | 7
+}
+
+// Whether the list of holidays reaches this day from both sides, and has some in its year.
+pub spec fn covers(calendar: Calendar, day: Date) -> Bool {
+  has_day_in(calendar.holidays, day.year)
+    and (any holiday in calendar.holidays { holiday <= day })
+    and (any holiday in calendar.holidays { day <= holiday })
+}
+
+spec fn has_day_in(dates: Set<Date>, year: Int) -> Bool {
+  any date in dates { date.year == year }
 }
 
 // Whether `paid` is the nearest bank day to `agreed` in the direction of `shift`, or the next one

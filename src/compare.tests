@@ -21,7 +21,7 @@ test "differences are grouped by terms, and then by cause" {
   dates = day("2027-01-01").through(day("2027-08-31"))
   report =
     compare(terms_file.parse(two_terms), Calendar.parse("2027-04-30"), dates, show_all: false)
-  expect report.pay_years.keys() == [2027]
+  expect Set.of(report.pay_days.map(date => date.year)).keys() == [2027]
   expect report.text == """
     Month end (old code 30130): 153 of 243 invoice dates differ
       due on a bank holiday or a weekend: 30 dates

@@ -66,17 +66,18 @@ fn load<T: Owned>(file: cli.File, parse: fn(Str) -> T fails BadLine) -> T {
   parse(text) catch bad { fail refusal(file, bad) }
 }
 
-// Makes a report from the holidays, and warns if it needed years that they don't cover.
+// Makes a report from the holidays, and warns if it needed days that they don't cover.
 fn with_holidays(file: cli.File, make: fn(Calendar) -> Report fails Refusal) -> Text {
-  calendar = load(file, Calendar.parse)
-  report = make(calendar)
-  years = calendar.unlisted_years(report.pay_years).map(year => "{year}").join(", ")
-  if not years.is_empty() {
-    io.print_error(
-      "duedates: warning: no holidays are listed in {years}, so only weekends count there"
-    )
+  // No warning is kept back.
+  claim if succeeds {
+    last Report.warnings(made, _) returned warnings
+      and result == made.text
+      and io.print_error.calls.size == warnings.size
   }
 
+  calendar = load(file, Calendar.parse)
+  report = make(calendar)
+  for warning in report.warnings(calendar) { io.print_error("duedates: warning: {warning}") }
   report.text
 }
 

@@ -136,9 +136,9 @@ test "the year that a payment is moved into gets a warning" with scenarios {
     command = each(schedule_command, audit_command, compare_command)
 
     write_file("holidays", "2027-01-01")
-    expect run_command(command).stderr == ""
+    expect run_command(command).stderr == end_warning("2027-01-01")
 
-    write_file("holidays", "2027-12-31")
+    write_file("holidays", "2027-01-01\n2027-12-31")
     expect run_command(command).stderr == warning("2028")
   })
 }
@@ -160,7 +160,7 @@ test "the year that a payment is moved out of gets a warning" with scenarios {
     write_invoices("Aoki,1,2027-12-01,5")  // January 1, 2028 is a Saturday.
     expect run_command(schedule_command).stdout.lines()[1].starts_with("2027-12-31,")
     expect run_command(each(schedule_command, audit_command, compare_command)).stderr
-      == warning("2028")
+      == warning("2028") + end_warning("2027-01-01")
   })
 }
 
@@ -262,6 +262,39 @@ test "a payment before the first listed holiday gets a warning" with scenarios {
           2027-11-21 to 2027-12-20  old 2028-01-23  new 2028-01-24 (moved from 2028-01-23)
 
       """
+  })
+}
+
+test "each warning comes once, in the order years, start, end" with scenarios {
+  with_samples(() => {
+    write_file("holidays", "2027-07-19\n2027-11-03\n2027-04-29\n2027-05-05\n")
+    write_invoices(
+      "Aoki Steel,1,2027-12-01,5\nAoki Steel,2,2027-10-01,2000000\nAoki Steel,3,2027-01-04,5"
+    )
+    expect run_command(each(schedule_command, audit_command, compare_command)).stderr
+      == warning("2028") + start_warning("2027-04-29") + end_warning("2027-11-03")
+  })
+}
+
+test "a list covers its first and last days, and not the days beside them" with scenarios {
+  with_samples(() => {
+    write_invoices("Doi Textiles,1,2027-01-10,5")  // It's due on Thursday, February 25.
+    command = each(schedule_command, audit_command)
+    for (holidays, stderr) in [
+      ("2027-02-25\n2027-02-27", ""),
+      ("2027-02-26\n2027-02-27", start_warning("2027-02-26")),
+      ("2027-02-24\n2027-02-25", end_warning("2027-02-25")),  // It's moved to the 26th.
+      ("2027-02-24", end_warning("2027-02-24")),
+      ("2026-05-05\n2028-05-05", warning("2027")),
+      ("", warning("2027")),
+    ] {
+      write_file("holidays", holidays)
+      expect run_command(command).stderr == stderr
+    }
+
+    write_split_invoice()  // Its second part is due on the last day of the list.
+    write_file("holidays", "2027-01-01\n2027-12-31")
+    expect run_command(command).stderr == ""
   })
 }
 

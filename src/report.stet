@@ -1,21 +1,44 @@
 // What a command prints.
 
 import csv
+import time { Date }
+import ./bank { Calendar, covers }
 import ./terms { PayDay }
 
 pub data Report {
   text: Text = "",
-  pay_years: Set<Int> = Set(),  // The report is only right if these years' holidays are listed.
+  pay_days: Set<Date> = Set(),  // The report is only right if the holidays cover these days.
 }
 
 pub fn Report.rely_on(edit self, day: PayDay) {
-  claim every year: Int {
-    @pay_years.has(year)
-      == ((old @pay_years).has(year) or year == day.agreed.year or year == day.date.year)
+  claim every date: Date {
+    @pay_days.has(date) == ((old @pay_days).has(date) or date == day.agreed or date == day.date)
   }
 
-  @pay_years.add(day.agreed.year)
-  @pay_years.add(day.date.year)
+  @pay_days.add(day.agreed)
+  @pay_days.add(day.date)
+}
+
+pub fn Report.warnings(self, calendar: Calendar) -> List<Text> {
+  // There's a warning exactly when the report rests on a day that the holidays don't cover.
+  claim result.is_empty() == every day in @pay_days { covers(calendar, day) }
+
+  var warnings = List<Text>()
+  years = calendar.unlisted_years(@pay_days)
+  if not years.is_empty() {
+    listed = years.map(year => "{year}").join(", ")
+    warnings.push("no holidays are listed in {listed}, so only weekends count there")
+  }
+
+  if calendar.late_start(@pay_days) is some(first) {
+    warnings.push("the listed holidays start on {first}, so only weekends count before that")
+  }
+
+  if calendar.early_end(@pay_days) is some(last) {
+    warnings.push("the listed holidays end on {last}, so only weekends count after that")
+  }
+
+  warnings
 }
 
 // `name_columns` are those that a spreadsheet mustn't take for numbers or dates, as it would 00123.
@@ -56,5 +79,5 @@ pub spec fn is_csv_of(text: [u8], header: [Text], rows: [List<Text>]) -> Bool {
 
 // Whether the report would get a warning if the holidays didn't cover this day.
 pub spec fn relies_on(report: Report, day: PayDay) -> Bool {
-  report.pay_years.has(day.agreed.year) and report.pay_years.has(day.date.year)
+  report.pay_days.has(day.agreed) and report.pay_days.has(day.date)
 }

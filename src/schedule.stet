@@ -14,7 +14,7 @@ const header: List<Text> = [
 type Row { payment: Payment, cells: List<Text> }
 
 pub fn schedule(accounts: [Account], calendar: Calendar) -> Report {
-  // It prints those rows and no others, and each one's years count toward the warning.
+  // It prints those rows and no others, and each one's days count toward the warning.
   claim if succeeds {
     rows_by_date(accounts, calendar) returns rows
       and is_csv_of(result.text, header, rows.map(row => row.cells))
