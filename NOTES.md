@@ -28,7 +28,8 @@
 
 ## Rules that must always hold
 1. Every invoice belongs to exactly one closing period.
-2. No payment falls on a listed bank holiday.
+2. No payment falls on a listed bank holiday, and no report shows one under the declared terms as
+   made on one.
 3. Split payments add up to the period's total, in whole yen.
 4. A holiday shift never moves an invoice into another closing period.
 5. Nothing is paid before its period has closed.

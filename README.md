@@ -83,10 +83,12 @@ These hold for any input that isn't refused.
 
 **Reporting**
 - `schedule` has one row for each of those payments and no other, in date order, with its day,
-  supplier and yen. The rows add up to the invoices.
+  agreed day, supplier and yen. The rows add up to the invoices.
 - `audit` lists an invoice, once, exactly when its supplier has an old code, and either the old
   routine's answer isn't the day that `schedule` has for it or its total is split. The row has its
-  supplier, its number and that day.
+  terms, supplier, number, date and yen, that day, and the day of any second part.
+- Neither shows a payment under the declared terms on a listed holiday or a weekend, in `pay_on`,
+  `new_day` or `second_part`.
 - Comparing a set of terms on some dates finds, for each date, the routine's answer and the day that
   the terms name, and marks a difference exactly when they aren't the same day.
 - `schedule` and `audit` note the day that each payment they work out is due on, and the day that

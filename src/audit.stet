@@ -2,7 +2,7 @@
 
 import time
 import ./accounts { Account }
-import ./bank { Calendar }
+import ./bank { Calendar, is_bank_day, shows_bank_day }
 import ./findings { Cause, Finding, findings, is_due_on, is_same_day, only_one_day_is_due }
 import ./old_routine { OldCode, was_answered }
 import ./periods { has_right_step, is_in_period }
@@ -32,6 +32,13 @@ pub fn audit(accounts: [Account], calendar: Calendar) -> Report {
       and last report_on(entries) returned report
       and entries == all
       and result == report
+  }
+
+  // No row shows a payment under the terms on a listed holiday, for either part.
+  claim before Report.add_csv(_, _, _, rows) {
+    every cells in rows {
+      shows_bank_day(calendar, cells[7]) and (cells[8] == "" or shows_bank_day(calendar, cells[8]))
+    }
   }
 
   report_on(audit_accounts(accounts, calendar))
@@ -64,6 +71,13 @@ fn audit_accounts(accounts: [Account], calendar: Calendar) -> List<List<Entry>> 
     }
   }
 
+  // The new days are bank days.
+  claim if succeeds {
+    every entries in result {
+      every entry in entries { is_paid_on_bank_days(entry, calendar) }
+    }
+  }
+
   accounts.map(account => audit_account(account, calendar))
 }
 
@@ -81,6 +95,10 @@ fn audit_account(account: Account, calendar: Calendar) -> List<Entry> {
     every entry in result {
       was_answered(code, entry.invoice.date, entry.finding.old_day)
     }
+  }
+
+  claim if succeeds {
+    every entry in result { is_paid_on_bank_days(entry, calendar) }
   }
 
   code = account.terms.old_code else return []  // The old routine never paid this supplier.
@@ -190,7 +208,14 @@ fn rank(cause: Cause?) -> Int {
 
 fn Entry.cells(self) -> List<Text> {
   claim result.size == header.size and result[2] == @supplier and result[3] == @invoice.number
+  claim result[0] == @terms_name and result[4] == time.date_text(@invoice.date)
+  claim result[5] == signed_decimal(@invoice.yen)
   claim result[7] == time.date_text(@finding.new_day.date)
+  claim if @second_part is some(day) {
+    result[8] == time.date_text(day.date)
+  } else {
+    result[8] == ""
+  }
 
   [
     @terms_name,
@@ -213,6 +238,11 @@ spec fn is_statement_of(account: Account, calendar: Calendar, statement: Stateme
     and every invoice in statement.invoices {
       is_in_period(account.terms.closings, invoice.date, statement.period.closes)
     }
+}
+
+spec fn is_paid_on_bank_days(entry: Entry, calendar: Calendar) -> Bool {
+  is_bank_day(calendar, entry.finding.new_day.date)
+    and if entry.second_part is some(day) { is_bank_day(calendar, day.date) }
 }
 
 // Whether `entries` has each invoice of these statements once, and nothing else.

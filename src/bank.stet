@@ -176,6 +176,11 @@ pub spec fn is_bank_day(calendar: Calendar, date: Date) -> Bool {
   not calendar.holidays.has(date) and date.weekday() is not 6 | 7
 }
 
+// Whether a report's cell is the date of a bank day.
+pub spec fn shows_bank_day(calendar: Calendar, cell: [u8]) -> Bool {
+  any date: Date { cell == time.date_text(date) and is_bank_day(calendar, date) }
+}
+
 // Whether the list of holidays reaches this day from both sides, and has some in its year.
 pub spec fn covers(calendar: Calendar, day: Date) -> Bool {
   has_day_in(calendar.holidays, day.year)

@@ -1,4 +1,5 @@
 // These tests run the real main on a simulated machine, which has the files in sample/.
+import csv
 import time { Date }
 import server/scenarios { CommandResult, run_command, start_command, write_file }
 import ./samples { day }
@@ -315,6 +316,10 @@ fn Holiday.date(self) -> Date {
   month_start(@month).plus_days(@nearby) else panic("it's in the calendar")
 }
 
+fn turns_of_months() -> List<Date> {
+  day("2026-12-01").through(day("2029-02-28")).filter(date => date.day is not 3..=27)
+}
+
 fn write_holidays(dates: [Date]) {
   write_file("holidays", dates.map(date => "{date}\n").join(""))
 }
@@ -350,17 +355,14 @@ fn Trade.write(self) {
 // Takes the days that payments are due on and moved to from a schedule.
 fn model_warnings(holidays: [Date], scheduled: Str) -> Text {
   var years = List<Int>(), start = "", end = ""
-  for row in scheduled.lines()[1..] {
-    cells = row.replace("\"", "").split(',').map(cell => "{cell}")
-    for date in [day(cells[0]), day(cells[4])] {
-      in_order = holidays.sorted()
-      if not holidays.any(holiday => holiday.year == date.year) {
-        years.push_unique(date.year)
-      } else if date < in_order[0] {
-        start = start_warning("{in_order[0]}")
-      } else if date > in_order[in_order.size - 1] {
-        end = end_warning("{in_order[in_order.size - 1]}")
-      }
+  in_order = holidays.sorted()
+  for date in dates_under("agreed_day", scheduled) + dates_under("pay_on", scheduled) {
+    if not holidays.any(holiday => holiday.year == date.year) {
+      years.push_unique(date.year)
+    } else if date < in_order[0] {
+      start = start_warning("{in_order[0]}")
+    } else if date > in_order[in_order.size - 1] {
+      end = end_warning("{in_order[in_order.size - 1]}")
     }
   }
 
@@ -390,7 +392,7 @@ test "wherever a list of holidays is cut, a report is as it was or comes with a 
   to: Holiday,
 ) with scenarios {
   with_samples(() => {
-    whole = day("2026-12-01").through(day("2029-02-28")).filter(date => date.day is not 3..=27)
+    whole = turns_of_months()
     trade.write()
     for command in [schedule_command, audit_command, compare_command] {
       write_holidays(whole)
@@ -401,6 +403,44 @@ test "wherever a list of holidays is cut, a report is as it was or comes with a 
       cut = run_command(command)
       expect cut.stdout == right.stdout or cut.stderr.starts_with("duedates: warning: ")
     }
+  })
+}
+
+test "audit shows the day that a second part is moved to" with scenarios {
+  with_samples(() => {
+    write_split_invoice()
+    write_file("holidays", "2027-01-01\n2027-12-31\n")
+    expect run_command(audit_command) == printed("""
+      {audit_header}
+      Twentieth,due on the 30th of a 31-day month,Doi,D-1,2027-09-10,2000001,2027-10-30,2027-10-29,2027-12-30
+      """)
+  })
+}
+
+// Returns the dates in a CSV report's column, leaving out its empty cells.
+fn dates_under(column: Str, report: Str) -> List<Date> {
+  rows = csv.rows(report.trim_prefix("\u{feff}"), ',')
+  at = rows[0].find(column) else panic("the report has that column")
+  rows[1..].filter(cells => cells[at] != "").map(cells => day(cells[at]))
+}
+
+test "no report shows a payment on a listed holiday" (trade: Trade, open: List<Holiday>)
+    with scenarios {
+  with_samples(() => {
+    open_days = open.map(holiday => holiday.date())
+    holidays = turns_of_months().filter(date => not open_days.has(date))
+    write_holidays(holidays)
+    trade.write()
+
+    audited = run_command(audit_command).stdout
+    compared = run_command("{compare_command} --all").stdout
+    shown = dates_under("pay_on", run_command(schedule_command).stdout)
+      + dates_under("new_day", audited)
+      + dates_under("second_part", audited)
+      + compared.split_text("  new ").list()[1..].map(rest => day(rest[..10]))
+
+    expect shown.size > trade.bills.size
+    for date in shown { expect not holidays.has(date) }
   })
 }
 

@@ -2,7 +2,7 @@
 
 import time
 import ./accounts { Account }
-import ./bank { Calendar }
+import ./bank { Calendar, is_bank_day, shows_bank_day }
 import ./report { Report, is_csv_of, relies_on }
 import ./statements { Statement }
 import ./terms { Payment }
@@ -19,6 +19,11 @@ pub fn schedule(accounts: [Account], calendar: Calendar) -> Report {
     rows_by_date(accounts, calendar) returns rows
       and is_csv_of(result.text, header, rows.map(row => row.cells))
       and every row in rows { relies_on(result, row.payment.day) }
+  }
+
+  // No row shows a payment on a listed holiday.
+  claim before Report.add_csv(_, _, _, printed) {
+    every cells in printed { shows_bank_day(calendar, cells[0]) }
   }
 
   rows = rows_by_date(accounts, calendar)
@@ -45,7 +50,9 @@ fn rows_by_date(accounts: [Account], calendar: Calendar) -> List<Row> {
   }
 
   claim if succeeds {
-    every row in result { row.cells.size > 0 }
+    every row in result {
+      row.cells.size > 0 and shows_bank_day(calendar, row.cells[0])
+    }
   }
 
   var rows = accounts.flat_map(account => rows_of(account, calendar))
@@ -61,7 +68,9 @@ fn rows_of(account: Account, calendar: Calendar) -> List<Row> {
   }
 
   claim if succeeds {
-    every row in result { shows_its_payment(row, account.supplier) }
+    every row in result {
+      shows_its_payment(row, account.supplier) and is_bank_day(calendar, row.payment.day.date)
+    }
   }
 
   claim if succeeds {
@@ -110,4 +119,5 @@ spec fn shows_its_payment(row: Row, supplier: Str) -> Bool {
     and row.cells[0] == time.date_text(row.payment.day.date)
     and row.cells[1] == supplier
     and row.cells[2] == signed_decimal(row.payment.yen)
+    and row.cells[4] == time.date_text(row.payment.day.agreed)
 }
