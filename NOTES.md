@@ -38,6 +38,7 @@
 8. Each row of the invoice file reaches one account, and each payment reaches the schedule once.
 9. If a payment is due on, or moved to, a day before the first listed holiday or after the last,
    there's a warning.
+10. Every date in a run that `compare` prints has the old day and the new day printed beside it.
 
 ## Other rules
 - In a month that's too short for it, a closing day or a pay day is the month's last day. If two

@@ -91,6 +91,8 @@ These hold for any input that isn't refused.
   `new_day` or `second_part`.
 - Comparing a set of terms on some dates finds, for each date, the routine's answer and the day that
   the terms name, and marks a difference exactly when they aren't the same day.
+- Every date in a run that `compare` prints has that run's old day and new day, which come from
+  the code and the terms that the run is listed under.
 - `schedule` and `audit` note the day that each payment they work out is due on, and the day that
   it's moved to.
 - A report has a warning exactly when a noted day is before the first listed holiday, after the
@@ -116,8 +118,8 @@ library. Both the code and the claims use Stet's unicode library to trim text an
 - The words of the warnings, and their order.
 - The other columns of `schedule` and `audit`, the order of `audit`'s rows, and which cause a
   difference is given.
-- That `compare` makes that comparison for each set of terms, with the right dates and holidays.
-- The text of `compare`, with its runs of dates, and the days that it warns of.
+- That `compare` prints each set of terms, and has a run for each date that differs and no other.
+- Turning the runs of `compare` into text, and the days that it warns of.
 - Marking names and invoice numbers so that a spreadsheet keeps them. No test opens a spreadsheet.
 - The C routine, and turning dates into its numbers and back. It runs in a sandbox, with no files
   and no network.

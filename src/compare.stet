@@ -2,8 +2,8 @@
 
 import time { Date, Year }
 import ./bank { Calendar }
-import ./findings { Cause, Finding, findings }
-import ./old_routine { OldCode }
+import ./findings { Cause, Finding, findings, is_due_on }
+import ./old_routine { OldCode, was_answered }
 import ./report { Report, out_of_calendar }
 import ./terms { Terms }
 
@@ -20,6 +20,17 @@ pub fn every_date(from: Year, to: Year) -> List<Date> {
 }
 
 pub fn compare(all_terms: [Terms], calendar: Calendar, dates: [Date], show_all: Bool) -> Report {
+  // Each section has every date, with its own code's old day and its own terms' new day.
+  claim before section(shown, shown_code, answers, _) {
+    all_terms.has(shown)
+      and shown.old_code == shown_code
+      and answers.map(finding => finding.invoice_date) == dates
+      and every finding in answers {
+        was_answered(shown_code, finding.invoice_date, finding.old_day)
+          and is_due_on(shown, calendar, finding.invoice_date, finding.new_day)
+      }
+  }
+
   var report = Report {}
   for terms in all_terms {
     if not report.text.is_empty() { report.text.add("\n") }
@@ -37,6 +48,9 @@ pub fn compare(all_terms: [Terms], calendar: Calendar, dates: [Date], show_all: 
 }
 
 fn section(terms: Terms, code: OldCode, found: [Finding], show_all: Bool) -> Text {
+  // Every date of a run that's printed has the two days that are printed beside it.
+  claim before Run.text(printed) { is_true_of(printed, found) }
+
   differing = found.count(finding => finding.cause is not none)
   var text = "{terms.name} (old code {code}): {differing.with_commas()} of {found.size.with_commas()} invoice dates differ\n"
   for cause in Cause.all {
@@ -62,6 +76,8 @@ fn section(terms: Terms, code: OldCode, found: [Finding], show_all: Bool) -> Tex
 }
 
 fn runs_of(found: [Finding]) -> List<Run> {
+  claim every run in result { is_true_of(run, found) }
+
   var runs = List<Run>()
   for finding in found {
     if runs.last() is some(run) and run.is_continued_by(finding) {
@@ -84,4 +100,17 @@ fn Run.text(self) -> Text {
   from = @first.invoice_date
   dates = if from == @last_date { "{from}" } else { "{from} to {@last_date}" }
   "{dates.pad_end(24)}  old {@first.old_day}  new {@first.new_day}"
+}
+
+// Whether each date of the run was found to have the run's old day and new day.
+spec fn is_true_of(run: Run, found: [Finding]) -> Bool {
+  every date: Date {
+    if run.first.invoice_date <= date <= run.last_date {
+      any finding in found {
+        finding.invoice_date == date
+          and finding.old_day == run.first.old_day
+          and finding.new_day == run.first.new_day
+      }
+    }
+  }
 }
