@@ -94,7 +94,7 @@ These hold for any input that isn't refused.
 - Every date in a run that `compare` prints has that run's old day and new day, which come from
   the code and the terms that the run is listed under.
 - `schedule` and `audit` note the day that each payment they work out is due on, and the day that
-  it's moved to.
+  it's moved to. `compare` does so for every date that it compares, whether or not it differs.
 - A report has a warning exactly when a noted day is before the first listed holiday, after the
   last, or in a year with none.
 
@@ -115,11 +115,11 @@ library. Both the code and the claims use Stet's unicode library to trim text an
   only in words aren't noticed.
 - That good input isn't refused.
 - main, which opens the files, passes them on, and prints the report and the warnings.
-- The words of the warnings, and their order.
+- The words of the warnings, their order, and that no other days are noted for them.
 - The other columns of `schedule` and `audit`, the order of `audit`'s rows, and which cause a
   difference is given.
 - That `compare` prints each set of terms, and has a run for each date that differs and no other.
-- Turning the runs of `compare` into text, and the days that it warns of.
+- Turning the runs of `compare` into text.
 - Marking names and invoice numbers so that a spreadsheet keeps them. No test opens a spreadsheet.
 - The C routine, and turning dates into its numbers and back. It runs in a sandbox, with no files
   and no network.

@@ -4,8 +4,8 @@ import time { Date, Year }
 import ./bank { Calendar }
 import ./findings { Cause, Finding, findings, is_due_on }
 import ./old_routine { OldCode, was_answered }
-import ./report { Report, out_of_calendar }
-import ./terms { Terms }
+import ./report { Report, out_of_calendar, relies_on }
+import ./terms { PayDay, Terms }
 
 // How many runs of dates are shown for each cause, unless all of them are asked for.
 const examples = 3
@@ -31,8 +31,15 @@ pub fn compare(all_terms: [Terms], calendar: Calendar, dates: [Date], show_all: 
       }
   }
 
+  // A missing holiday could hide a difference, so every compared date counts toward the warnings.
+  claim if succeeds {
+    every terms in all_terms { relies_on_each(result, terms, calendar, dates) }
+  }
+
   var report = Report {}
-  for terms in all_terms {
+  for at, terms in all_terms {
+    invariant every done in all_terms[..at] { relies_on_each(report, done, calendar, dates) }
+
     if not report.text.is_empty() { report.text.add("\n") }
     code = terms.old_code else {
       report.text.add("{terms.name}: no old code to compare with\n")
@@ -40,7 +47,19 @@ pub fn compare(all_terms: [Terms], calendar: Calendar, dates: [Date], show_all: 
     }
 
     found = findings(terms, code, calendar, dates) catch _ { fail out_of_calendar(terms.name) }
-    for finding in found { report.rely_on(finding.new_day) }
+    spec before = report.pay_days
+    for finding in found {
+      invariant every date in before { report.pay_days.has(date) }
+
+      report.rely_on(finding.new_day)
+    }
+
+    prove every done in all_terms[..at] { relies_on_each(report, done, calendar, dates) }
+    prove every i in 0..dates.size {
+      is_due_on(terms, calendar, dates[i], found[i].new_day) and relies_on(report, found[i].new_day)
+    }
+
+    prove relies_on_each(report, terms, calendar, dates)
     report.text.add(section(terms, code, found, show_all))
   }
 
@@ -111,6 +130,15 @@ spec fn is_true_of(run: Run, found: [Finding]) -> Bool {
           and finding.old_day == run.first.old_day
           and finding.new_day == run.first.new_day
       }
+    }
+  }
+}
+
+// Whether the report relies on the pay day of each date, if these terms are compared at all.
+spec fn relies_on_each(report: Report, terms: Terms, calendar: Calendar, dates: [Date]) -> Bool {
+  terms.old_code is none or every date in dates {
+    any day: PayDay {
+      is_due_on(terms, calendar, date, day) and relies_on(report, day)
     }
   }
 }

@@ -386,6 +386,48 @@ test "schedule and audit warn of just the days that the holidays don't cover" (
   })
 }
 
+test "compare warns of a date on which the two agree" with scenarios {
+  with_samples(() => {
+    write_file(
+      "terms",
+      """
+        terms Tenth
+          close on day 20, pay 1 month later on day 10
+          on a bank holiday, pay earlier
+          old code 20110
+        """,
+    )
+
+    write_file("holidays", "2027-01-01\n2027-12-31\n")
+    result = run_command(compare_command)
+    expect result.exit_code == 0 and result.stderr == warning("2028")
+    expect result.stdout == """
+      Tenth (old code 20110): 90 of 365 invoice dates differ
+        due on a bank holiday or a weekend: 90 dates
+          2027-02-21 to 2027-03-20  old 2027-04-10  new 2027-04-09 (moved from 2027-04-10)
+          2027-05-21 to 2027-06-20  old 2027-07-10  new 2027-07-09 (moved from 2027-07-10)
+          2027-08-21 to 2027-09-20  old 2027-10-10  new 2027-10-08 (moved from 2027-10-10)
+
+      """
+  })
+}
+
+test "compare warns as it would of a small invoice on every date" (
+  trade: Trade,
+  listed: List<Holiday>,
+) with scenarios {
+  with_samples(() => {
+    holidays = listed.map(holiday => holiday.date())
+    write_holidays(holidays)
+    trade.write()
+    dates = day("2027-01-01").through(day("2027-12-31"))
+    write_invoices(dates.map(date => "Aoki,{date},{date},1").join("\n"))
+
+    expect run_command(compare_command).stderr
+      == model_warnings(holidays, run_command(schedule_command).stdout)
+  })
+}
+
 test "wherever a list of holidays is cut, a report is as it was or comes with a warning" (
   trade: Trade,
   from: Holiday,
