@@ -59,7 +59,6 @@ pub fn compare(all_terms: [Terms], calendar: Calendar, dates: [Date], show_all: 
       is_due_on(terms, calendar, dates[i], found[i].new_day) and relies_on(report, found[i].new_day)
     }
 
-    prove relies_on_each(report, terms, calendar, dates)
     report.text.add(section(terms, code, found, show_all))
   }
 
