@@ -1,30 +1,7 @@
 # Notes
 
 ## Open questions
-- **What exactly does the old routine do?** SPEC.md gives neither its source nor its digits, so
-  legacy/ has one written from the description: five digits, one closing a month, and 30 for a
-  month end. It has no fault that SPEC.md doesn't name. It knows no holidays, and answers
-  "February 30" as it stands. If the clerks' real routine turns up, it belongs there instead.
-- **Which way does a holiday move a payment?** Each set of terms has to say. The old digits don't,
-  so rewritten terms pay earlier unless asked otherwise, since then no supplier is paid late.
-- **What if paying earlier would pay before the period has closed?** The total isn't known by
-  then, so that payment moves later instead.
-- **Are weekends bank holidays?** They're taken to be, listed or not, as at Japanese banks.
-- **May a holiday's name have a number in it?** "To the 26th" can't be told from "day 2" for
-  sure, and a lost holiday would get a payment. So a number after the date is refused, in any
-  script or in kanji, and so is ~ or ～. More days that are given only in words, as in
-  `2027-02-25 to Friday` or `2027-12-31 年末年始`, are still taken for a name, and the later days can
-  get a payment. Allowing names only in comments would end that, but refuse lists that work today.
-- **Are 012 and 12 the same invoice, or A-1 and Aー1?** They're taken to be different, so both are
-  paid. Matching more loosely would refuse a supplier that really uses both.
-- **Must a file end with a line break?** It needn't, since many editors write none. So a file that
-  was cut short in its last amount is paid as it stands: 82 yen for 820000.
-- **Is a four-digit code a slip?** It's taken to have lost its leading zero, so 2013, typed for
-  20130, closes on the 2nd. Asking for all five digits would refuse codes saved by a spreadsheet.
-- **Should every invoice number get a ' in the reports?** Excel shows the mark, so only those that
-  look like numbers get one. It may still change others, such as MAR12, R9.1.8 or ００７.
-- **What if returns make a period's total zero or negative?** It's shown as one payment of that
-  amount, for a clerk to settle. It isn't carried into the next period.
+None.
 
 ## Rules that must always hold
 1. Every invoice belongs to exactly one closing period.
@@ -41,11 +18,18 @@
 10. Every date in a run that `compare` prints has the old day and the new day printed beside it.
 
 ## Other rules
+- The old routine is the one in legacy/, which was written from SPEC.md and has no fault that it
+  doesn't name. It has one closing a month, knows no holidays, and answers "February 30" as it
+  stands.
+- Saturdays and Sundays are bank holidays, listed or not.
+- A holiday's name is refused if it has a number, in any script or in kanji, or a ~ or ～.
 - In a month that's too short for it, a closing day or a pay day is the month's last day. If two
   closings then meet, they make one period, which is paid by the earlier one's step.
 - A closing never moves, even if it falls on a holiday.
 - An old code's 30 is always rewritten as the month end. Terms or a code that would pay before
-  they close are refused. A code may lack its leading zero, as it does after a spreadsheet.
+  they close are refused.
+- A total that's zero or negative is, for now, shown as one payment of that amount, for a clerk to
+  settle. It isn't carried into the next period.
 - A total is split only if it's strictly above the threshold. The odd yen goes with the first
   part, and a second part of less than a yen isn't paid apart. The second part has the same pay
   day of the month, and its own holiday shift.
@@ -63,7 +47,7 @@
   under one set of terms, and may use an invoice number only once in a file.
 - A name or a number is also a repeat if it differs only in width or form, as Ａ－１ does from A-1
   and ① from 1, or by invisible characters. An invoice still has to spell its supplier as the terms
-  do, apart from case.
+  do, apart from case. A-1 and Aー1 are different.
 - A line with a bare carriage return or another line break inside it is refused in the holidays
   and the terms, even if it's a comment. So is such a header in a CSV file.
 - A quoted CSV cell may have several lines, unless its first and last lines have enough commas to
@@ -72,4 +56,5 @@
   So does a payment after the year 9999, or a total that doesn't fit in 64 bits.
 - CSV output is for a spreadsheet: it starts with a byte-order mark, and a cell that could run as
   a formula gets a ' before it. So does a name or an invoice number that a spreadsheet might take
-  for a number, such as 00123, 3-12 or E-5.
+  for a number, such as 00123, 3-12 or E-5. Others get none, though a spreadsheet may change MAR12,
+  R9.1.8 or ００７.

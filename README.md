@@ -49,10 +49,14 @@ An invoice goes to the first closing on or after its date, and each supplier has
 
 - **Holidays:** a date such as 2027-01-01 on each line, which a name may follow. The name can't
   have a number or a ~, so a range such as `2027-02-24 to 2027-02-26` is refused: give each day a
-  line. Weekends needn't be listed. Here and in the terms, a line that starts with # is a comment.
+  line. A line is one day, whatever its name says, so 年末年始 needs a line for each day. Weekends
+  needn't be listed. Here and in the terms, a line that starts with # is a comment.
 - **Invoices:** CSV with the columns supplier, invoice, date and yen. A return has negative yen.
+  012 and 12 are different invoices, so both are paid. A file needn't end with a line break, so one
+  that was cut short in its last amount isn't noticed.
 - **Codes:** CSV with the columns supplier and code. A code is the closing day, the months until
-  payment and the pay day, with 30 for a month end, as in 20 1 30 without the spaces.
+  payment and the pay day, with 30 for a month end, as in 20 1 30 without the spaces. A code of four
+  digits is taken to have lost its leading zero, so 2013 closes on the 2nd.
 
 A list of holidays covers only the days from its earliest date through its latest, in whatever order
 its lines come, so listing January 1 and December 31 covers a whole year. If a payment is due on, or
