@@ -16,7 +16,7 @@ pub fn Report.rely_on(edit self, day: PayDay) {
   }
 
   @pay_days.add(day.agreed)
-  @pay_days.add(day.date)
+  if day.date != day.agreed { @pay_days.add(day.date) }
 }
 
 pub fn Report.warnings(self, calendar: Calendar) -> List<Text> {
