@@ -474,15 +474,16 @@ test "no report shows a payment on a listed holiday" (trade: Trade, open: List<H
     write_holidays(holidays)
     trade.write()
 
-    audited = run_command(audit_command).stdout
-    compared = run_command("{compare_command} --all").stdout
-    shown = dates_under("pay_on", run_command(schedule_command).stdout)
-      + dates_under("new_day", audited)
-      + dates_under("second_part", audited)
-      + compared.split_text("  new ").list()[1..].map(rest => day(rest[..10]))
+    scheduled = dates_under("pay_on", run_command(schedule_command).stdout)
+    expect scheduled.is_empty() == trade.bills.is_empty()
 
-    expect shown.size > trade.bills.size
-    for date in shown { expect not holidays.has(date) }
+    runs = run_command("{compare_command} --all").stdout.split_text("  new ").list()
+    compared = runs[1..].map(rest => day(rest[..10]))
+    expect not compared.is_empty()
+
+    report = run_command(audit_command).stdout
+    audited = dates_under("new_day", report) + dates_under("second_part", report)
+    for date in scheduled + compared + audited { expect not holidays.has(date) }
   })
 }
 
