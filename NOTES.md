@@ -11,11 +11,18 @@ None.
 4. A holiday shift never moves an invoice into another closing period.
 5. Nothing is paid before its period has closed.
 6. Every invoice date that the old routine pays on the wrong day is reported, once, and no other.
-7. A period is paid in the month, on the day and with the holiday shift that its own terms name.
+7. A total is paid in the month, on the day and with the holiday shift that its terms name for the
+   closing that pays it.
 8. Each row of the invoice file reaches one account, and each payment reaches the schedule once.
 9. If a payment is due on, or moved to, a day before the first listed holiday or after the last,
    there's a warning.
 10. Every date in a run that `compare` prints has the old day and the new day printed beside it.
+11. No yen is lost or paid twice. In each ledger row, brought forward plus billed equals paid plus
+    carried forward, the supplier's next row brings that forward, and `paid` is what `schedule` pays
+    for that closing.
+12. No payment is zero or negative.
+13. Money that we owe waits no more closings than its terms allow.
+14. A later credit never reduces an earlier closing's payment.
 
 ## Other rules
 - The old routine is the one in legacy/, which was written from SPEC.md and has no fault that it
@@ -28,8 +35,11 @@ None.
 - A closing never moves, even if it falls on a holiday.
 - An old code's 30 is always rewritten as the month end. Terms or a code that would pay before
   they close are refused.
-- A total that's zero or negative is, for now, shown as one payment of that amount, for a clerk to
-  settle. It isn't carried into the next period.
+- A period's total is its own invoices plus what's brought forward. It's carried if it's zero or
+  less, or while the terms let it wait. Invoices that add up to zero are carried too, and the next
+  payment lists them. Invoices of one date are listed in the file's order.
+- A total that's small enough to wait and large enough to split waits first, and is split when paid.
+- Only `schedule` warns of an unused credit, and a last total of zero isn't one.
 - A total is split only if it's strictly above the threshold. The odd yen goes with the first
   part, and a second part of less than a yen isn't paid apart. The second part has the same pay
   day of the month, and its own holiday shift.
@@ -37,11 +47,13 @@ None.
   year with no holiday causes only the first.
 - The warnings count every payment that a command works out. For `audit` that includes second parts
   and invoices that it doesn't list, and for `compare` the first part's day of every compared date.
-  Neither works out payments under terms with no old code.
+  Neither works out payments under terms with no old code. Outside `compare`, a closing that pays
+  nothing has no pay day, so it causes no holiday warning.
 - Each difference gets one cause. If a month end and a holiday both apply, it's the month end,
-  and `compare` shows the holiday as "moved from".
-- `compare` has no amounts, so it compares the first part's day, and only mentions the split.
-  `audit` also lists invoices whose day is right but whose total is now split.
+  and `compare` shows the holiday as "moved from". In `audit`, being carried forward outranks every
+  other cause of a wrong day, and an invoice that nothing settles is always listed.
+- `compare` has no amounts, so it compares the first part's day, and only mentions the split and the
+  wait. `audit` also lists invoices whose day is right but whose total is now split.
 - Terms with no old code aren't compared. `compare` says so, and `audit` leaves their invoices out.
 - Suppliers, names of terms and invoice numbers are matched without regard to case. A supplier is
   under one set of terms, and may use an invoice number only once in a file.
@@ -53,7 +65,8 @@ None.
 - A quoted CSV cell may have several lines, unless its first and last lines have enough commas to
   be the end of one row and the start of another. Two stray quote marks look just like that.
 - A repeated invoice, an unknown supplier or any other mistake stops the command before it prints.
-  So does a payment after the year 9999, or a total that doesn't fit in 64 bits.
+  So does a closing or a payment after the year 9999, or a total that doesn't fit in 64 bits with
+  what's brought forward. A period's own invoices needn't fit.
 - CSV output is for a spreadsheet: it starts with a byte-order mark, and a cell that could run as
   a formula gets a ' before it. So does a name or an invoice number that a spreadsheet might take
   for a number, such as 00123, 3-12 or E-5. Others get none, though a spreadsheet may change MAR12,
