@@ -3,24 +3,30 @@
 import time
 import ./accounts { Account }
 import ./bank { Calendar, is_bank_day, shows_bank_day }
-import ./findings { Cause, Finding, findings, is_due_on, is_same_day, only_one_day_is_due }
-import ./old_routine { OldCode, was_answered }
+import ./findings { Cause, findings, is_due_on, is_same_day, only_one_day_is_due }
+import ./old_routine { OldCode, OldDate, was_answered }
 import ./periods { has_right_step, is_in_period }
 import ./report { Report, is_csv_of, relies_on }
 import ./statements { Invoice, Statement }
-import ./terms { PayDay, are_agreed_payments }
+import ./terms { PayDay, Payment, are_agreed_payments }
 
 const header: List<Text> = [
   "terms", "cause", "supplier", "invoice", "date", "yen", "old_day", "new_day", "second_part",
 ]
 
-// An invoice, with the days on which the old routine and its terms pay it. They may agree.
+// Why an invoice is listed.
+type Reason = wrong_day(Cause) | split
+
+// An invoice, with the days on which the old routine and its terms pay it. If they agree, it has no
+// reason.
 type Entry {
   terms_name: Str,
   supplier: Str,
   invoice: Invoice,
-  finding: Finding,
+  old_day: OldDate,
+  new_day: PayDay,
   second_part: PayDay?,
+  reason: Reason?,
 }
 
 pub fn audit(accounts: [Account], calendar: Calendar) -> Report {
@@ -64,9 +70,7 @@ fn audit_accounts(accounts: [Account], calendar: Calendar) -> List<List<Entry>> 
   claim if succeeds {
     every at, account in accounts {
       if account.terms.old_code is some(code) {
-        every entry in result[at] {
-          was_answered(code, entry.invoice.date, entry.finding.old_day)
-        }
+        every entry in result[at] { was_answered(code, entry.invoice.date, entry.old_day) }
       }
     }
   }
@@ -92,9 +96,7 @@ fn audit_account(account: Account, calendar: Calendar) -> List<Entry> {
   }
 
   claim if succeeds and account.terms.old_code is some(code) {
-    every entry in result {
-      was_answered(code, entry.invoice.date, entry.finding.old_day)
-    }
+    every entry in result { was_answered(code, entry.invoice.date, entry.old_day) }
   }
 
   claim if succeeds {
@@ -122,9 +124,7 @@ fn audit_statement(
 
   claim result.map(entry => entry.invoice) == statement.invoices
   claim every entry in result { is_from_statement(entry, account, statement) }
-  claim every entry in result {
-    was_answered(code, entry.invoice.date, entry.finding.old_day)
-  }
+  claim every entry in result { was_answered(code, entry.invoice.date, entry.old_day) }
 
   dates = statement.invoices.map(invoice => invoice.date)
   found = findings(account.terms, code, calendar, dates) catch _ {
@@ -136,14 +136,31 @@ fn audit_statement(
     only_one_day_is_due(account.terms, calendar, finding.invoice_date, finding.new_day, first_day)
   }
 
-  second_part = statement.payments.get(1).map(payment => payment.day)
-  List.filled_by(found.size, at => Entry {
+  List.filled_by(found.size, at => {
+    difference = found[at].cause.map(cause => Reason.wrong_day(cause))
+    entry_for(account, statement.invoices[at], found[at].old_day, statement.payments, difference)
+  })
+}
+
+// `difference` is none if the first of the payments is on the old day.
+fn entry_for(
+  account: Account,
+  invoice: Invoice,
+  old_day: OldDate,
+  payments: [Payment],
+  difference: Reason?,
+) -> Entry {
+  from account
+
+  Entry {
     terms_name: account.terms.name,
     supplier: account.supplier,
-    invoice: statement.invoices[at],
-    finding: found[at],
-    second_part,
-  })
+    invoice,
+    old_day,
+    new_day: payments[0].day,
+    second_part: payments.get(1).map(payment => payment.day),
+    reason: if difference is none and payments.size > 1 { :split } else { difference },
+  }
 }
 
 fn report_on(take all: List<List<Entry>>) -> Report {
@@ -152,7 +169,7 @@ fn report_on(take all: List<List<Entry>>) -> Report {
   // A missing holiday could hide a wrong day, so every invoice counts toward the warning.
   claim every entries in all {
     every entry in entries {
-      relies_on(result, entry.finding.new_day)
+      relies_on(result, entry.new_day)
         and if entry.second_part is some(day) { relies_on(result, day) }
     }
   }
@@ -160,7 +177,7 @@ fn report_on(take all: List<List<Entry>>) -> Report {
   var report = Report {}
   for entries in all {
     for entry in entries {
-      report.rely_on(entry.finding.new_day)
+      report.rely_on(entry.new_day)
       if entry.second_part is some(day) { report.rely_on(day) }
     }
   }
@@ -175,18 +192,10 @@ fn wrong_entries(take all: List<List<Entry>>) -> List<Entry> {
   // An invoice is listed, once, if its day differs or its total is split.
   claim is_permutation(
     result,
-    all.flat_map(
-      entries => entries.filter(
-        entry => entry.finding.cause is not none or entry.second_part is not none
-      )
-    ),
+    all.flat_map(entries => entries.filter(entry => entry.reason is not none)),
   )
 
-  var wrong = all.flat_map(
-    entries => entries.filter(
-      entry => entry.finding.cause is not none or entry.second_part is not none
-    )
-  )
+  var wrong = all.flat_map(entries => entries.filter(entry => entry.reason is not none))
   var positions = Map<Text, Int>()
   for entry in wrong {
     _ = positions.get_or_insert(entry.terms_name, positions.size)
@@ -195,22 +204,36 @@ fn wrong_entries(take all: List<List<Entry>>) -> List<Entry> {
   wrong.sort_by(
     entry => (
       positions.get(entry.terms_name) else panic("it was just added"),
-      rank(entry.finding.cause),
+      entry.listed_reason().rank(),
     )
   )
   wrong
 }
 
 // An invoice whose only difference is the split comes after those with a wrong day.
-fn rank(cause: Cause?) -> Int {
-  if cause is some(known) { Int(known) } else { Cause.all.size }
+fn Reason.rank(self) -> Int {
+  match self {
+    :wrong_day(cause) => Int(cause)
+    :split => Cause.all.size
+  }
+}
+
+fn Reason.description(self) -> Text {
+  match self {
+    :wrong_day(cause) => cause.description
+    :split => "paid at once though the total is split"
+  }
+}
+
+fn Entry.listed_reason(self) -> Reason {
+  @reason else panic("only an entry with a reason is listed")
 }
 
 fn Entry.cells(self) -> List<Text> {
   claim result.size == header.size and result[2] == @supplier and result[3] == @invoice.number
   claim result[0] == @terms_name and result[4] == time.date_text(@invoice.date)
   claim result[5] == signed_decimal(@invoice.yen)
-  claim result[7] == time.date_text(@finding.new_day.date)
+  claim result[7] == time.date_text(@new_day.date)
   claim if @second_part is some(day) {
     result[8] == time.date_text(day.date)
   } else {
@@ -219,13 +242,13 @@ fn Entry.cells(self) -> List<Text> {
 
   [
     @terms_name,
-    @finding.cause.map(cause => cause.description) else "paid at once though the total is split",
+    @listed_reason().description(),
     @supplier,
     @invoice.number,
     "{@invoice.date}",
     "{@invoice.yen}",
-    "{@finding.old_day}",
-    "{@finding.new_day.date}",
+    "{@old_day}",
+    "{@new_day.date}",
     @second_part.map(day => "{day.date}") else "",
   ]
 }
@@ -241,7 +264,7 @@ spec fn is_statement_of(account: Account, calendar: Calendar, statement: Stateme
 }
 
 spec fn is_paid_on_bank_days(entry: Entry, calendar: Calendar) -> Bool {
-  is_bank_day(calendar, entry.finding.new_day.date)
+  is_bank_day(calendar, entry.new_day.date)
     and if entry.second_part is some(day) { is_bank_day(calendar, day.date) }
 }
 
@@ -259,8 +282,8 @@ spec fn is_from_statement(entry: Entry, account: Account, statement: Statement) 
     and entry.supplier == account.supplier
     and statement.invoices.has(entry.invoice)
     and statement.payments.size > 0
-    and entry.finding.new_day == statement.payments[0].day
+    and entry.new_day == statement.payments[0].day
     and entry.second_part == statement.payments.get(1).map(payment => payment.day)
-    and (entry.finding.cause is none)
-      == is_same_day(entry.finding.old_day, entry.finding.new_day.date)
+    and (entry.reason is none)
+      == (is_same_day(entry.old_day, entry.new_day.date) and entry.second_part is none)
 }
