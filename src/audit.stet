@@ -6,8 +6,8 @@ import ./bank { Calendar, is_bank_day, shows_bank_day }
 import ./findings { Cause, findings, is_due_on, is_same_day, only_one_day_is_due }
 import ./old_routine { OldCode, OldDate, was_answered }
 import ./periods { has_right_step, is_in_period }
-import ./report { Report, is_csv_of, relies_on }
-import ./statements { Invoice, Statement }
+import ./report { Report, day_cell, is_csv_of, relies_on, shows_day }
+import ./statements { Invoice, Statement, unsettled }
 import ./terms { PayDay, Payment, are_agreed_payments }
 
 const header: List<Text> = [
@@ -15,7 +15,7 @@ const header: List<Text> = [
 ]
 
 // Why an invoice is listed.
-type Reason = wrong_day(Cause) | split
+type Reason = wrong_day(Cause) | split | carried
 
 // An invoice, with the days on which the old routine and its terms pay it. If they agree, it has no
 // reason.
@@ -24,7 +24,7 @@ type Entry {
   supplier: Str,
   invoice: Invoice,
   old_day: OldDate,
-  new_day: PayDay,
+  new_day: PayDay?,  // None if no payment settles the invoice.
   second_part: PayDay?,
   reason: Reason?,
 }
@@ -43,7 +43,8 @@ pub fn audit(accounts: [Account], calendar: Calendar) -> Report {
   // No row shows a payment under the terms on a listed holiday, for either part.
   claim before Report.add_csv(_, _, _, rows) {
     every cells in rows {
-      shows_bank_day(calendar, cells[7]) and (cells[8] == "" or shows_bank_day(calendar, cells[8]))
+      (cells[7] == "" or shows_bank_day(calendar, cells[7]))
+        and (cells[8] == "" or shows_bank_day(calendar, cells[8]))
     }
   }
 
@@ -106,11 +107,31 @@ fn audit_account(account: Account, calendar: Calendar) -> List<Entry> {
   code = account.terms.old_code else return []  // The old routine never paid this supplier.
   statements = account.statements(calendar)
   var entries = List<Entry>()
-  for statement in statements {
+  for at, statement in statements {
+    if not statement.pays() { continue }
+    entries.append(audit_carried(account, code, unsettled(statements[..at]), statement.payments))
     entries.append(audit_statement(account, code, calendar, statement))
   }
 
+  entries.append(audit_carried(account, code, unsettled(statements), []))
   entries
+}
+
+// `payments` are those of the later closing that settles these invoices, if one does.
+fn audit_carried(
+  account: Account,
+  code: OldCode,
+  invoices: [Invoice],
+  payments: [Payment],
+) -> List<Entry> {
+  from account
+
+  if invoices.is_empty() { return [] }  // This saves a call into the routine's sandbox.
+  old_days = old_routine.due_dates(code, invoices.map(invoice => invoice.date))
+  List.filled_by(invoices.size, at => {
+    agrees = payments.first() is some(first) and old_days[at].equals(first.day.date)
+    entry_for(account, invoices[at], old_days[at], payments, if agrees { none } else { :carried })
+  })
 }
 
 fn audit_statement(
@@ -123,7 +144,7 @@ fn audit_statement(
   proved require is_statement_of(account, calendar, statement)
 
   claim result.map(entry => entry.invoice) == statement.invoices
-  claim every entry in result { is_from_statement(entry, account, statement) }
+  claim every entry in result { is_settled_by(entry, account, statement.payments) }
   claim every entry in result { was_answered(code, entry.invoice.date, entry.old_day) }
 
   dates = statement.invoices.map(invoice => invoice.date)
@@ -157,7 +178,7 @@ fn entry_for(
     supplier: account.supplier,
     invoice,
     old_day,
-    new_day: payments[0].day,
+    new_day: payments.first().map(payment => payment.day),
     second_part: payments.get(1).map(payment => payment.day),
     reason: if difference is none and payments.size > 1 { :split } else { difference },
   }
@@ -169,7 +190,7 @@ fn report_on(take all: List<List<Entry>>) -> Report {
   // A missing holiday could hide a wrong day, so every invoice counts toward the warning.
   claim every entries in all {
     every entry in entries {
-      relies_on(result, entry.new_day)
+      (if entry.new_day is some(day) { relies_on(result, day) })
         and if entry.second_part is some(day) { relies_on(result, day) }
     }
   }
@@ -177,7 +198,7 @@ fn report_on(take all: List<List<Entry>>) -> Report {
   var report = Report {}
   for entries in all {
     for entry in entries {
-      report.rely_on(entry.new_day)
+      if entry.new_day is some(day) { report.rely_on(day) }
       if entry.second_part is some(day) { report.rely_on(day) }
     }
   }
@@ -210,11 +231,11 @@ fn wrong_entries(take all: List<List<Entry>>) -> List<Entry> {
   wrong
 }
 
-// An invoice whose only difference is the split comes after those with a wrong day.
 fn Reason.rank(self) -> Int {
   match self {
     :wrong_day(cause) => Int(cause)
     :split => Cause.all.size
+    :carried => Cause.all.size + 1
   }
 }
 
@@ -222,6 +243,7 @@ fn Reason.description(self) -> Text {
   match self {
     :wrong_day(cause) => cause.description
     :split => "paid at once though the total is split"
+    :carried => "carried forward to a later closing"
   }
 }
 
@@ -233,12 +255,7 @@ fn Entry.cells(self) -> List<Text> {
   claim result.size == header.size and result[2] == @supplier and result[3] == @invoice.number
   claim result[0] == @terms_name and result[4] == time.date_text(@invoice.date)
   claim result[5] == signed_decimal(@invoice.yen)
-  claim result[7] == time.date_text(@new_day.date)
-  claim if @second_part is some(day) {
-    result[8] == time.date_text(day.date)
-  } else {
-    result[8] == ""
-  }
+  claim shows_day(result[7], @new_day) and shows_day(result[8], @second_part)
 
   [
     @terms_name,
@@ -248,13 +265,14 @@ fn Entry.cells(self) -> List<Text> {
     "{@invoice.date}",
     "{@invoice.yen}",
     "{@old_day}",
-    "{@new_day.date}",
-    @second_part.map(day => "{day.date}") else "",
+    day_cell(@new_day),
+    day_cell(@second_part),
   ]
 }
 
 spec fn is_statement_of(account: Account, calendar: Calendar, statement: Statement) -> Bool {
-  has_right_step(account.terms.closings, statement.period)
+  statement.pays()
+    and has_right_step(account.terms.closings, statement.period)
     and are_agreed_payments(
       account.terms, calendar, statement.period, statement.total, statement.payments,
     )
@@ -264,7 +282,7 @@ spec fn is_statement_of(account: Account, calendar: Calendar, statement: Stateme
 }
 
 spec fn is_paid_on_bank_days(entry: Entry, calendar: Calendar) -> Bool {
-  is_bank_day(calendar, entry.new_day.date)
+  (if entry.new_day is some(day) { is_bank_day(calendar, day.date) })
     and if entry.second_part is some(day) { is_bank_day(calendar, day.date) }
 }
 
@@ -272,18 +290,25 @@ spec fn is_paid_on_bank_days(entry: Entry, calendar: Calendar) -> Bool {
 spec fn is_audit_of(entries: [Entry], account: Account, statements: [Statement]) -> Bool {
   entries.map(entry => entry.invoice) == statements.flat_map(statement => statement.invoices)
     and every entry in entries {
-      any statement in statements { is_from_statement(entry, account, statement) }
+      any at, statement in statements {
+        statement.invoices.has(entry.invoice)
+          and is_settled_by(entry, account, settling(statements, at))
+      }
     }
 }
 
-// The new days are the ones that the schedule has for the invoice's statement.
-spec fn is_from_statement(entry: Entry, account: Account, statement: Statement) -> Bool {
+// The payments of the first statement that has any, from `at` on.
+spec fn settling(statements: [Statement], at: Int) -> [Payment] {
+  if not 0 <= at < statements.size { return [] }
+  if statements[at].pays() { statements[at].payments } else { settling(statements, at + 1) }
+}
+
+// The new days are those of these payments, which the schedule has too.
+spec fn is_settled_by(entry: Entry, account: Account, payments: [Payment]) -> Bool {
   entry.terms_name == account.terms.name
     and entry.supplier == account.supplier
-    and statement.invoices.has(entry.invoice)
-    and statement.payments.size > 0
-    and entry.new_day == statement.payments[0].day
-    and entry.second_part == statement.payments.get(1).map(payment => payment.day)
+    and entry.new_day == payments.get(0).map(payment => payment.day)
+    and entry.second_part == payments.get(1).map(payment => payment.day)
     and (entry.reason is none)
-      == (is_same_day(entry.old_day, entry.new_day.date) and entry.second_part is none)
+      == (payments.size == 1 and is_same_day(entry.old_day, payments[0].day.date))
 }

@@ -77,15 +77,21 @@ fn Bill.date(self) -> time.Date {
 // The model takes one invoice at a time, and asks the old routine about its date alone.
 fn model_is_listed(bill: Bill, bills: [Bill], terms: Terms, calendar: Calendar) -> Bool {
   code = terms.old_code else return false
-  period = period_of(terms.closings, bill.date())
-  total = bills
-    .filter(
-      other => other.supplier == bill.supplier and period_of(terms.closings, other.date()) == period
-    )
-    .sum(other => Int(other.yen))
+  own = bills.filter(other => other.supplier == bill.supplier)
+  periods = Set.of(own.map(other => period_of(terms.closings, other.date()))).keys()
+  var paid = 0
+  for period in periods.sorted_by(period => period.closes) {
+    owed = own.filter(other => other.date() <= period.closes).sum(other => Int(other.yen)) - paid
+    if owed <= 0 { continue }
+    paid += owed
+    if period.closes < bill.date() { continue }
 
-  payments = terms.payments(calendar, period, total)
-  payments.size > 1 or "{old_routine.due_dates(code, [bill.date()])[0]}" != "{payments[0].day.date}"
+    payments = terms.payments(calendar, period, owed)
+    old_day = old_routine.due_dates(code, [bill.date()])[0]
+    return payments.size > 1 or "{old_day}" != "{payments[0].day.date}"
+  }
+
+  true  // Nothing settles it.
 }
 
 test "each invoice that's paid wrongly is listed once, and no other" (

@@ -75,12 +75,11 @@ test "schedule lists each payment" with scenarios {
   })
 }
 
-test "a negative total is shown as it is, and an invoice number can't run as a formula"
-    with scenarios {
+test "an invoice number can't run as a formula" with scenarios {
   with_samples(() => {
-    write_invoices("Aoki Steel,=1+1,2027-02-01,-500")
+    write_invoices("Aoki Steel,=1+1,2027-02-01,500")
     expect run_command(schedule_command).stdout.lines()[1]
-      == `"2027-03-31","Aoki Steel","-500","1 of 1","2027-03-31","2027-02-20","-500","'=1+1"`
+      == `"2027-03-31","Aoki Steel","500","1 of 1","2027-03-31","2027-02-20","500","'=1+1"`
   })
 }
 
@@ -629,5 +628,76 @@ test "a reader that goes away ends the tool with 141" with scenarios {
     process = start_command(schedule_command)
     process.close_output()
     expect process.wait_for_exit(1m) == 141
+  })
+}
+
+const golden_week = "2027-01-01\n2027-04-29\n2027-05-03\n2027-05-04\n2027-05-05\n2027-12-31\n"
+
+fn write_credits() {
+  write_file("holidays", golden_week)
+  write_file(
+    "terms",
+    """
+      terms Twentieth
+        close on day 20, pay 1 month later at month end
+        on a bank holiday, pay earlier
+        above 1,000,000 yen, hold back 40% for 2 months
+        old code 20130
+        supplier Aoki
+        supplier Doi
+      """,
+  )
+
+  write_invoices("""
+    Aoki,A-1,2027-01-10,2000001
+    Aoki,A-2,2027-02-05,-300000
+    Aoki,A-3,2027-04-12,1250000
+    Aoki,A-4,2027-05-06,50000
+    Aoki,A-5,2027-05-20,-50000
+    Aoki,A-6,2027-05-21,70000
+    Doi,D-1,2027-01-15,40000
+    Doi,D-2,2027-02-15,12000
+    Doi,D-3,2027-02-18,-20000
+    """)
+}
+
+test "a credit comes off the next payment, and never off an earlier closing's" with scenarios {
+  with_samples(() => {
+    write_credits()
+    result = run_command(schedule_command)
+    expect result.exit_code == 0
+    expect result.stdout == """
+      {schedule_header}
+      2027-02-26,Aoki,1200001,1 of 2,2027-02-28,2027-01-20,2000001,A-1
+      2027-02-26,Doi,40000,1 of 1,2027-02-28,2027-01-20,40000,D-1
+      2027-04-30,Aoki,800000,2 of 2,2027-04-30,2027-01-20,2000001,A-1
+      2027-05-31,Aoki,950000,1 of 1,2027-05-31,2027-04-20,950000,A-2 / A-3
+      2027-07-30,Aoki,70000,1 of 1,2027-07-31,2027-06-20,70000,A-4 / A-5 / A-6
+
+      """
+  })
+}
+
+test "audit gives a carried invoice the day of the total that settles it, if any" with scenarios {
+  with_samples(() => {
+    write_credits()
+    carried = "Twentieth,carried forward to a later closing"
+    expect run_command(audit_command).stdout.replace("\"", "").lines()[4..] == [
+      "{carried},Aoki,A-2,2027-02-05,-300000,2027-03-30,2027-05-31,",
+      "{carried},Aoki,A-4,2027-05-06,50000,2027-06-30,2027-07-30,",
+      "{carried},Aoki,A-5,2027-05-20,-50000,2027-06-30,2027-07-30,",
+      "{carried},Doi,D-2,2027-02-15,12000,2027-03-30,,",
+      "{carried},Doi,D-3,2027-02-18,-20000,2027-03-30,,",
+    ]
+  })
+}
+
+test "a closing that pays nothing needs no holidays, and no pay day in the calendar"
+    with scenarios {
+  with_samples(() => {
+    date = each("2040-01-04", "9999-12-01")
+    write_invoices("Aoki Steel,1,{date},5\nAoki Steel,2,{date},-5")
+    result = run_command(each(schedule_command, audit_command))
+    expect result.exit_code == 0 and result.stderr == ""
   })
 }

@@ -65,6 +65,13 @@ pub fn Report.add_csv(edit self, header: [Text], name_columns: [Str], rows: [Lis
   @text.add("\u{feff}{writer.take_text()}")
 }
 
+// The cell is empty if there's no such payment.
+pub fn day_cell(day: PayDay?) -> Text {
+  claim shows_day(result, day)
+
+  day.map(known => "{known.date}") else ""
+}
+
 // Why a command gives no report.
 pub data Refusal { message: Text }
 
@@ -75,6 +82,10 @@ pub fn out_of_calendar(whose: Str) -> Refusal {
 // Whether `text` reads back as this header and these rows, and nothing else.
 pub spec fn is_csv_of(text: [u8], header: [Text], rows: [List<Text>]) -> Bool {
   text.starts_with("\u{feff}") and csv.is_written_table(text[3..], [header] + rows, ',', true)
+}
+
+pub spec fn shows_day(cell: [u8], day: PayDay?) -> Bool {
+  if day is some(known) { cell == time.date_text(known.date) } else { cell == "" }
 }
 
 // Whether the report would get a warning if the holidays didn't cover this day.

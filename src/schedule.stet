@@ -4,7 +4,7 @@ import time
 import ./accounts { Account }
 import ./bank { Calendar, is_bank_day, shows_bank_day }
 import ./report { Report, is_csv_of, relies_on }
-import ./statements { Statement }
+import ./statements { Invoice, Statement, balance, paid_in, unsettled }
 import ./terms { Payment }
 
 const header: List<Text> = [
@@ -39,10 +39,12 @@ fn rows_by_date(accounts: [Account], calendar: Calendar) -> List<Row> {
     is_permutation(result, accounts.flat_map(account => rows_of(account, calendar)))
   }
 
-  // The house pays what it was billed, to the yen.
+  // The house pays what it was billed, to the yen, apart from what's still carried.
   claim if succeeds {
-    result.sum(row => row.payment.yen)
-      == accounts.sum(account => account.invoices.sum(invoice => invoice.yen))
+    result.sum(row => row.payment.yen) == accounts.sum(
+      account => account.invoices.sum(invoice => invoice.yen)
+        - balance(account.statements(calendar))
+    )
   }
 
   claim if succeeds {
@@ -74,27 +76,30 @@ fn rows_of(account: Account, calendar: Calendar) -> List<Row> {
   }
 
   claim if succeeds {
-    result.sum(row => row.payment.yen) == account.invoices.sum(invoice => invoice.yen)
+    result.sum(row => row.payment.yen)
+      == account.invoices.sum(invoice => invoice.yen) - balance(account.statements(calendar))
   }
 
   statements = account.statements(calendar)
   var rows = List<Row>()
   for at, statement in statements {
     invariant rows.map(row => row.payment) == statements[..at].flat_map(done => done.payments)
-    invariant rows.sum(row => row.payment.yen) == statements[..at].sum(done => done.total)
+    invariant rows.sum(row => row.payment.yen) == paid_in(statements[..at])
 
-    rows.append(statement_rows(account.supplier, statement))
+    if statement.pays() {
+      rows.append(statement_rows(account.supplier, statement, unsettled(statements[..at])))
+    }
   }
 
   rows
 }
 
-fn statement_rows(supplier: Str, statement: Statement) -> List<Row> {
+fn statement_rows(supplier: Str, statement: Statement, carried_in: [Invoice]) -> List<Row> {
   claim result.map(row => row.payment) == statement.payments
   claim result.sum(row => row.payment.yen) == statement.payments.sum(payment => payment.yen)
   claim every row in result { shows_its_payment(row, supplier) }
 
-  numbers = statement.invoices.map(invoice => invoice.number).join(" / ")
+  numbers = (carried_in + statement.invoices).map(invoice => invoice.number).join(" / ")
   var rows = List<Row>()
   for index, payment in statement.payments {
     cells: List<Text> = [

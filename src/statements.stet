@@ -8,13 +8,36 @@ import ./terms { Payment, Terms, are_agreed_payments }
 // A return or a discount has a negative amount.
 pub data Invoice { number: Text, date: Date, yen: Int }
 
-pub data Statement { period: Period, invoices: List<Invoice>, total: Int, payments: List<Payment> }
+pub data Statement {
+  period: Period,
+  invoices: List<Invoice>,  // The period's own, even if a later closing settles them.
+  brought_forward: Int,
+  total: Int,               // The invoices, and what's brought forward.
+  payments: List<Payment>,  // If there are none, the total is carried forward.
+}
 
 pub data TotalTooLarge { closes: Date }
 
 type Batch { period: Period, invoices: List<Invoice> }
 
-// Returns the statements in the order of their first invoices.
+pub fn Statement.pays(self) -> Bool { not @payments.is_empty() }
+
+pub fn Statement.carried_forward(self) -> Int {
+  if @pays() { 0 } else { @total }
+}
+
+// Returns what the last of a supplier's statements carries forward.
+pub fn balance(all: [Statement]) -> Int {
+  if all.last() is some(last) { last.carried_forward() } else { 0 }
+}
+
+// Returns the invoices that are carried past the last of a supplier's statements.
+pub fn unsettled(all: [Statement]) -> List<Invoice> {
+  from = if all.find_last_where(statement => statement.pays()) is some(at) { at + 1 } else { 0 }
+  all[from..].flat_map(statement => statement.invoices)
+}
+
+// Returns the statements in the order of their closings.
 pub fn statements(terms: Terms, calendar: Calendar, invoices: [Invoice]) -> List<Statement> {
   // A statement has all of its period's invoices and no others, whatever the holidays are.
   claim if succeeds {
@@ -34,7 +57,7 @@ pub fn statements(terms: Terms, calendar: Calendar, invoices: [Invoice]) -> List
 
   claim if succeeds {
     every i in 0..result.size {
-      every j in 0..i { result[i].period.closes != result[j].period.closes }
+      every j in 0..i { result[j].period.closes < result[i].period.closes }
     }
   }
 
@@ -52,37 +75,36 @@ pub fn statements(terms: Terms, calendar: Calendar, invoices: [Invoice]) -> List
     }
   }
 
-  // The supplier is paid what it billed, to the yen.
+  // Each statement brings forward what the one before it carried.
   claim if succeeds {
-    result.sum(statement => statement.total) == invoices.sum(invoice => invoice.yen)
+    every at, statement in result { statement.brought_forward == balance(result[..at]) }
+  }
+
+  // What the supplier billed is paid or still carried, to the yen.
+  claim if succeeds {
+    paid_in(result) + balance(result) == invoices.sum(invoice => invoice.yen)
   }
 
   batches = by_closing_date(terms.closings, invoices)
   var all = List<Statement>()
-  for _, batch in batches {
-    invariant every closes: Date {
-      all.any(statement => statement.period.closes == closes)
-        == (batches.has(closes) and not _rest.has(closes))
-    }
-
-    invariant every i in 0..all.size {
-      every j in 0..i { all[i].period.closes != all[j].period.closes }
-    }
-
-    invariant all.sum(statement => statement.total) + billed(_rest.entry_list())
-      == billed(batches.entry_list())
-
-    total = total_of(batch.invoices) else fail TotalTooLarge { closes: batch.period.closes }
-    payments = terms.payments(calendar, batch.period, total)
-    all.push(Statement { period: batch.period, invoices: batch.invoices, total, payments })
-  }
-
-  // Each invoice has a batch, and each batch now has a statement.
-  prove every closes, _ in batches {
-    any statement in all { statement.period.closes == closes }
+  for closes in batches.keys().sorted() {
+    all.push(next_statement(terms, calendar, all, batches[closes]))
   }
 
   all
+}
+
+fn next_statement(
+  terms: Terms,
+  calendar: Calendar,
+  earlier: [Statement],
+  batch: Batch,
+) -> Statement {
+  Batch { period, invoices } = batch
+  brought_forward = balance(earlier)
+  total = total_of(brought_forward, invoices) else fail TotalTooLarge { closes: period.closes }
+  payments = terms.payments(calendar, period, total)
+  Statement { period, invoices, brought_forward, total, payments }
 }
 
 fn by_closing_date(closings: Closings, invoices: [Invoice]) -> Map<Date, Batch> {
@@ -135,10 +157,12 @@ fn by_closing_date(closings: Closings, invoices: [Invoice]) -> Map<Date, Batch> 
 }
 
 // Returns none if the total doesn't fit in an Int. The order of the invoices makes no difference.
-fn total_of(invoices: [Invoice]) -> Int? {
-  claim if result is some(total) { total == invoices.sum(invoice => invoice.yen) }
+fn total_of(brought_forward: Int, invoices: [Invoice]) -> Int? {
+  claim if result is some(total) {
+    total == brought_forward + invoices.sum(invoice => invoice.yen)
+  }
 
-  var total: i128 = 0
+  var total: i128 = brought_forward
   for invoice in invoices { total += invoice.yen }
   Int.of(total)
 }
@@ -151,10 +175,17 @@ spec fn billed(batches: [MapEntry<Date, Batch>]) -> Int {
   batches.sum(entry => entry.value.invoices.sum(invoice => invoice.yen))
 }
 
+pub spec fn paid_in(all: [Statement]) -> Int {
+  all.sum(statement => statement.payments.sum(payment => payment.yen))
+}
+
 spec fn is_paid_properly(statement: Statement, calendar: Calendar) -> Bool {
-  statement.total == statement.invoices.sum(invoice => invoice.yen)
-    and statement.payments.sum(payment => payment.yen) == statement.total
+  statement.total == statement.brought_forward + statement.invoices.sum(invoice => invoice.yen)
+    and statement.payments.sum(payment => payment.yen) + statement.carried_forward()
+      == statement.total
     and every payment in statement.payments {
-      is_bank_day(calendar, payment.day.date) and statement.period.closes <= payment.day.date
+      payment.yen > 0
+        and is_bank_day(calendar, payment.day.date)
+        and statement.period.closes <= payment.day.date
     }
 }

@@ -38,6 +38,18 @@ test "only a period's final total has to fit" {
   }
 }
 
+test "it's the total with what's brought forward that has to fit" {
+  calendar = Calendar { holidays: Set() }
+  credit = invoice("2027-03-01", Int.min_value())
+  large = invoice("2027-03-16", Int.max_value())
+  expect statements(twice_a_month(), calendar, [credit, large, large])[1].total
+    == Int.max_value() - 1
+  expect statements(twice_a_month(), calendar, [
+    credit,
+    invoice("2027-03-16", -1),
+  ]) fails TotalTooLarge { closes: day("2027-03-31") }
+}
+
 // The model walks the calendar a day at a time, from a winter that has a leap day.
 type Offset = Int where 0 <= it <= 200
 type FewMonths = Int where 0 <= it <= 3
@@ -100,13 +112,21 @@ test "statements match a model that walks the calendar" (
   periods = Set.of(invoices.map(bill => model_period(closings, bill.date))).keys()
 
   found = statements(terms, Calendar { holidays: Set.of(holidays) }, invoices)
-  expect found.map(statement => statement.period) == periods
+  expect found.map(statement => statement.period) == periods.sorted_by(period => period.closes)
+  var carried = 0
   for statement in found {
     period = statement.period
     expect statement.invoices
       == invoices.filter(bill => model_period(closings, bill.date) == period)
 
-    total = statement.invoices.sum(bill => bill.yen)
+    total = carried + statement.invoices.sum(bill => bill.yen)
+    expect statement.brought_forward == carried and statement.total == total
+    carried = min(total, 0)
+    if total <= 0 {
+      expect statement.payments.is_empty()
+      continue
+    }
+
     second = if total > 100 { total * percent / 100 } else { 0 }
     var expected: List<(Date, Int)> = [(model_pay_date(period, 0, shift, holidays), total - second)]
     if second > 0 {

@@ -49,10 +49,12 @@ pub fn Terms.pay_day(self, calendar: Calendar, period: Period, extra_months: Siz
 pub fn Terms.payments(self, calendar: Calendar, period: Period, total: Int) -> List<Payment> {
   proved require falls_on(period.closing.day, period.closes)
 
-  claim if succeeds { result.sum(payment => payment.yen) == total }
+  claim if succeeds { result.sum(payment => payment.yen) == max(total, 0) }
   claim if succeeds {
     every payment in result {
-      is_bank_day(calendar, payment.day.date) and period.closes <= payment.day.date
+      payment.yen > 0
+        and is_bank_day(calendar, payment.day.date)
+        and period.closes <= payment.day.date
     }
   }
 
@@ -65,11 +67,13 @@ pub fn Terms.payments(self, calendar: Calendar, period: Period, total: Int) -> L
         and result[1].yen > 0
         and result[0].day.date <= result[1].day.date
     } else {
-      result.size == 1
+      result.size == if total > 0 { 1 } else { 0 }
     }
   }
 
   claim if succeeds { are_agreed_payments(self, calendar, period, total, result) }
+
+  if total <= 0 { return [] }
 
   if @split is some(split) {
     held_back = split.held_back(total)
@@ -107,7 +111,11 @@ pub spec fn are_agreed_payments(
   total: Int,
   payments: [Payment],
 ) -> Bool {
-  if terms.split is some(split) and total > split.above_yen and total * split.percent >= 100 {
+  if total <= 0 {
+    payments.size == 0
+  } else if terms.split is some(split)
+      and total > split.above_yen
+      and total * split.percent >= 100 {
     payments.size == 2
       and payments[0].yen + payments[1].yen == total
       and payments[1].yen == total * split.percent / 100

@@ -16,8 +16,12 @@ fn paid(total: Int, above_yen: Threshold = 1_000_000) -> List<(Text, Int)> {
 }
 
 test "a total up to the threshold is paid at once" {
-  total = each(Int.min_value(), -1, 0, 1_000_000)
+  total = each(1, 1_000_000)
   expect paid(total) == [("2027-02-26", total)]
+}
+
+test "a total of zero or less makes no payment" {
+  expect paid(each(Int.min_value(), -1, 0)).is_empty()
 }
 
 test "a larger total is paid in two parts, each on a bank day" {

@@ -61,9 +61,13 @@ def pay_day(code, closed, extra_months=0):
 
 
 @cache
-def differs(code, day):
+def old_day(code, day):
     year, month = month_after(day, code[1] + (day.day > code[0]))
-    return f"{year}-{month:02}-{code[2]:02}" != pay_day(code, closes(code, day))
+    return f"{year}-{month:02}-{code[2]:02}"
+
+
+def differs(code, day):
+    return old_day(code, day) != pay_day(code, closes(code, day))
 
 
 write("holidays", holidays)
@@ -78,14 +82,19 @@ for number, (supplier, day, yen) in invoices.items():
     totals[period] += yen
     numbers.setdefault(period, []).append(number)
 
-payments, wrong = [], []
-for (supplier, closed), total in totals.items():
-    code, members = code_of[supplier], sorted(numbers[supplier, closed])
+payments, wrong, balances, unsettled = [], [], Counter(), {}
+for (supplier, closed), billed in sorted(totals.items()):
+    code, total = code_of[supplier], balances.pop(supplier, 0) + billed
+    members = sorted(unsettled.pop(supplier, []) + numbers[supplier, closed])
+    if total <= 0:
+        balances[supplier], unsettled[supplier] = total, members
+        continue
     held = total * 35 // 100 if total > 1_000_000 else 0
     payments.append((pay_day(code, closed), supplier, total - held, members))
     if held:
         payments.append((pay_day(code, closed, 2), supplier, held, members))
-    wrong += [number for number in members if held or differs(code, invoices[number][1])]
+    wrong += [n for n in members if held or old_day(code, invoices[n][1]) != pay_day(code, closed)]
+wrong += [number for members in unsettled.values() for number in members]
 
 rows = csv.DictReader(run("schedule", "terms", "invoices", "--holidays", "holidays").splitlines())
 found = [(r["pay_on"], r["supplier"], int(r["yen"]), sorted(r["invoices"].split(" / "))) for r in rows]
