@@ -661,11 +661,15 @@ fn write_credits() {
     """)
 }
 
+fn credit_warning(yen: Str, supplier: Str) -> Text {
+  "duedates: warning: a credit of {yen} yen with {supplier} is still unused\n"
+}
+
 test "a credit comes off the next payment, and never off an earlier closing's" with scenarios {
   with_samples(() => {
     write_credits()
     result = run_command(schedule_command)
-    expect result.exit_code == 0
+    expect result.exit_code == 0 and result.stderr == credit_warning("8,000", "Doi")
     expect result.stdout == """
       {schedule_header}
       2027-02-26,Aoki,1200001,1 of 2,2027-02-28,2027-01-20,2000001,A-1
@@ -699,5 +703,27 @@ test "a closing that pays nothing needs no holidays, and no pay day in the calen
     write_invoices("Aoki Steel,1,{date},5\nAoki Steel,2,{date},-5")
     result = run_command(each(schedule_command, audit_command))
     expect result.exit_code == 0 and result.stderr == ""
+  })
+}
+
+test "schedule warns of unused credits after the holidays, in the terms file's order"
+    with scenarios {
+  with_samples(() => {
+    write_invoices("""
+      Endo Foods,1,2027-01-04,-9223372036854775808
+      Doi Textiles,1,2027-01-04,-5
+      Doi Textiles,2,2027-06-04,5
+      千葉製紙,1,2027-03-04,-1
+      Aoki Steel,1,2027-01-04,-5
+      Aoki Steel,2,2031-01-04,6
+      """)
+
+    result = run_command(schedule_command)
+    expect result.exit_code == 0
+    expect result.stderr
+      == warning("2031")
+        + credit_warning("1", "千葉製紙")
+        + credit_warning("9,223,372,036,854,775,808", "Endo Foods")
+    expect run_command(audit_command).stderr == warning("2031")
   })
 }

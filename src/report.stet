@@ -8,6 +8,7 @@ import ./terms { PayDay }
 pub data Report {
   text: Text = "",
   pay_days: Set<Date> = Set(),  // The report is only right if the holidays cover these days.
+  other_warnings: List<Text> = [],
 }
 
 pub fn Report.rely_on(edit self, day: PayDay) {
@@ -20,6 +21,12 @@ pub fn Report.rely_on(edit self, day: PayDay) {
 }
 
 pub fn Report.warnings(self, calendar: Calendar) -> List<Text> {
+  claim result == @holiday_warnings(calendar) + @other_warnings
+
+  @holiday_warnings(calendar) + @other_warnings
+}
+
+fn Report.holiday_warnings(self, calendar: Calendar) -> List<Text> {
   // There's a warning exactly when the report rests on a day that the holidays don't cover.
   claim result.is_empty() == every day in @pay_days { covers(calendar, day) }
 

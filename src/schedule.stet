@@ -13,12 +13,23 @@ const header: List<Text> = [
 
 type Row { payment: Payment, cells: List<Text> }
 
+// What a supplier's last closing carries forward. If that's negative, it's an unused credit.
+type Balance { supplier: Text, yen: Int }
+
+type Plan { rows: List<Row>, balances: List<Balance> }
+
 pub fn schedule(accounts: [Account], calendar: Calendar) -> Report {
   // It prints those rows and no others, and each one's days count toward the warning.
   claim if succeeds {
-    rows_by_date(accounts, calendar) returns rows
-      and is_csv_of(result.text, header, rows.map(row => row.cells))
-      and every row in rows { relies_on(result, row.payment.day) }
+    plan_for(accounts, calendar) returns plan
+      and is_csv_of(result.text, header, plan.rows.map(row => row.cells))
+      and every row in plan.rows { relies_on(result, row.payment.day) }
+  }
+
+  // It warns of each unused credit.
+  claim if succeeds {
+    plan_for(accounts, calendar) returns plan
+      and result.other_warnings == plan.balances.filter(left => left.yen < 0).map(credit_warning)
   }
 
   // No row shows a payment on a listed holiday.
@@ -26,68 +37,77 @@ pub fn schedule(accounts: [Account], calendar: Calendar) -> Report {
     every cells in printed { shows_bank_day(calendar, cells[0]) }
   }
 
-  rows = rows_by_date(accounts, calendar)
+  Plan { rows, balances } = plan_for(accounts, calendar)
   var report = Report {}
   for row in rows { report.rely_on(row.payment.day) }
   report.add_csv(header, ["supplier", "invoices"], rows.map(row => row.cells))
+  report.other_warnings = balances.filter(left => left.yen < 0).map(credit_warning)
   report
 }
 
-fn rows_by_date(accounts: [Account], calendar: Calendar) -> List<Row> {
+fn credit_warning(credit: Balance) -> Text {
+  signed = credit.yen.with_commas()  // The lowest Int can't be negated.
+  "a credit of {signed.trim_prefix("-")} yen with {credit.supplier} is still unused"
+}
+
+fn plan_for(accounts: [Account], calendar: Calendar) -> Plan {
   // Each account's rows are here once.
   claim if succeeds {
-    is_permutation(result, accounts.flat_map(account => rows_of(account, calendar)))
-  }
-
-  // The house pays what it was billed, to the yen, apart from what's still carried.
-  claim if succeeds {
-    result.sum(row => row.payment.yen) == accounts.sum(
-      account => account.invoices.sum(invoice => invoice.yen)
-        - balance(account.statements(calendar))
+    is_permutation(
+      result.rows,
+      accounts.flat_map(account => rows_of(account.supplier, account.statements(calendar))),
     )
   }
 
   claim if succeeds {
-    every i in 1..result.size { result[i - 1].payment.day.date <= result[i].payment.day.date }
+    result.balances == accounts.map(account => Balance {
+      supplier: account.supplier,
+      yen: balance(account.statements(calendar)),
+    })
+  }
+
+  // What the house was billed is paid or still carried, to the yen.
+  claim if succeeds {
+    result.rows.sum(row => row.payment.yen) + result.balances.sum(left => left.yen)
+      == accounts.sum(account => account.invoices.sum(invoice => invoice.yen))
   }
 
   claim if succeeds {
-    every row in result {
-      row.cells.size > 0 and shows_bank_day(calendar, row.cells[0])
+    every i in 1..result.rows.size {
+      result.rows[i - 1].payment.day.date <= result.rows[i].payment.day.date
     }
   }
 
-  var rows = accounts.flat_map(account => rows_of(account, calendar))
+  claim if succeeds {
+    every row in result.rows {
+      row.payment.yen > 0 and row.cells.size > 0 and shows_bank_day(calendar, row.cells[0])
+    }
+  }
+
+  var rows = List<Row>(), balances = List<Balance>()
+  for account in accounts {
+    statements = account.statements(calendar)
+    rows.append(rows_of(account.supplier, statements))
+    balances.push(Balance { supplier: account.supplier, yen: balance(statements) })
+  }
+
   rows.sort_by(row => row.payment.day.date)
-  rows
+  Plan { rows, balances }
 }
 
-fn rows_of(account: Account, calendar: Calendar) -> List<Row> {
+fn rows_of(supplier: Str, statements: [Statement]) -> List<Row> {
   // There's one row for each payment of each statement.
-  claim if succeeds {
-    account.statements(calendar) returns statements
-      and result.map(row => row.payment) == statements.flat_map(statement => statement.payments)
-  }
+  claim result.map(row => row.payment) == statements.flat_map(statement => statement.payments)
+  claim every row in result { shows_its_payment(row, supplier) }
+  claim result.sum(row => row.payment.yen) == paid_in(statements)
 
-  claim if succeeds {
-    every row in result {
-      shows_its_payment(row, account.supplier) and is_bank_day(calendar, row.payment.day.date)
-    }
-  }
-
-  claim if succeeds {
-    result.sum(row => row.payment.yen)
-      == account.invoices.sum(invoice => invoice.yen) - balance(account.statements(calendar))
-  }
-
-  statements = account.statements(calendar)
   var rows = List<Row>()
   for at, statement in statements {
     invariant rows.map(row => row.payment) == statements[..at].flat_map(done => done.payments)
     invariant rows.sum(row => row.payment.yen) == paid_in(statements[..at])
 
     if statement.pays() {
-      rows.append(statement_rows(account.supplier, statement, unsettled(statements[..at])))
+      rows.append(statement_rows(supplier, statement, unsettled(statements[..at])))
     }
   }
 

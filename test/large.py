@@ -24,9 +24,9 @@ invoices = {
 }
 
 
-def run(*arguments):
+def run(*arguments, warnings=()):
     done = subprocess.run([os.environ["PROGRAM"], *arguments], capture_output=True, check=True)
-    assert not done.stderr, done.stderr
+    assert done.stderr.decode().splitlines() == list(warnings), done.stderr
     return done.stdout.decode("utf-8-sig")
 
 
@@ -74,7 +74,9 @@ write("holidays", holidays)
 write("codes", ["supplier,code", *(f"{name},{c:02}{m}{p:02}" for name, (c, m, p) in code_of.items())])
 write("invoices", ["invoice,supplier,date,yen", *(f"{n},{s},{d},{y}" for n, (s, d, y) in invoices.items())])
 split = "  above 1,000,000 yen, hold back 35% for 2 months\n"
-write("terms", [run("rewrite", "codes").replace("  old code", split + "  old code")])
+terms = run("rewrite", "codes").replace("  old code", split + "  old code")
+write("terms", [terms])
+suppliers = re.findall(r"supplier (.*)", terms)
 
 totals, numbers = Counter(), {}
 for number, (supplier, day, yen) in invoices.items():
@@ -96,11 +98,18 @@ for (supplier, closed), billed in sorted(totals.items()):
     wrong += [n for n in members if held or old_day(code, invoices[n][1]) != pay_day(code, closed)]
 wrong += [number for members in unsettled.values() for number in members]
 
-rows = csv.DictReader(run("schedule", "terms", "invoices", "--holidays", "holidays").splitlines())
+books = "terms", "invoices", "--holidays", "holidays"
+credits = [
+    f"duedates: warning: a credit of {-balances[name]:,} yen with {name} is still unused"
+    for name in suppliers
+    if balances[name] < 0
+]
+assert credits
+rows = csv.DictReader(run("schedule", *books, warnings=credits).splitlines())
 found = [(r["pay_on"], r["supplier"], int(r["yen"]), sorted(r["invoices"].split(" / "))) for r in rows]
 assert sorted(found) == sorted(payments)
 
-rows = csv.DictReader(run("audit", "terms", "invoices", "--holidays", "holidays").splitlines())
+rows = csv.DictReader(run("audit", *books).splitlines())
 assert sorted(row["invoice"] for row in rows) == sorted(wrong)
 
 report = run("compare", "terms", "--holidays", "holidays", "--from", "2026", "--to", "2035")
