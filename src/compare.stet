@@ -90,6 +90,12 @@ fn section(terms: Terms, code: OldCode, found: [Finding], show_all: Bool) -> Tex
     )
   }
 
+  if terms.wait is some(wait) {
+    text.add(
+      "  Totals under {wait.under_yen.with_commas()} yen may also wait now, whatever their dates.\n"
+    )
+  }
+
   text
 }
 

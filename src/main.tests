@@ -572,7 +572,7 @@ test "a mistake in a file is named by its file and line" with scenarios {
     expect run_command("schedule terms holidays --holidays holidays").stderr
       .starts_with("duedates: holidays:1: ")
     expect run_command("schedule holidays invoices --holidays holidays")
-      == refused("holidays:4: a line begins with terms, supplier, close, on, above or old")
+      == refused("holidays:4: a line begins with terms, supplier, close, on, above, under or old")
     expect run_command("schedule terms invoices --holidays terms")
       == refused(`terms:1: "terms" isn't a date like 2027-01-31`)
     expect run_command("schedule terms invoices").exit_code == 2
@@ -725,5 +725,32 @@ test "schedule warns of unused credits after the holidays, in the terms file's o
         + credit_warning("1", "千葉製紙")
         + credit_warning("9,223,372,036,854,775,808", "Endo Foods")
     expect run_command(audit_command).stderr == warning("2031")
+  })
+}
+
+test "compare mentions the wait, and keeps its dates" with scenarios {
+  with_samples(() => {
+    terms = """
+      terms Tenth
+        close on day 20, pay 1 month later on day 10
+        on a bank holiday, pay earlier
+        above 1,000,000 yen, hold back 40% for 2 months
+        under 10,000 yen, wait up to 1 closing
+      """
+
+    write_file("holidays", "2027-01-01\n2028-12-31\n")
+    write_file("terms", terms)
+    expect run_command(compare_command) == printed("Tenth: no old code to compare with")
+
+    write_file("terms", "{terms}\n  old code 20110")
+    expect run_command(compare_command) == printed("""
+      Tenth (old code 20110): 90 of 365 invoice dates differ
+        due on a bank holiday or a weekend: 90 dates
+          2027-02-21 to 2027-03-20  old 2027-04-10  new 2027-04-09 (moved from 2027-04-10)
+          2027-05-21 to 2027-06-20  old 2027-07-10  new 2027-07-09 (moved from 2027-07-10)
+          2027-08-21 to 2027-09-20  old 2027-10-10  new 2027-10-08 (moved from 2027-10-10)
+        Totals above 1,000,000 yen are also split now, whatever their dates.
+        Totals under 10,000 yen may also wait now, whatever their dates.
+      """)
   })
 }

@@ -5,7 +5,7 @@ import ./bank { Shift }
 import ./input { Mistake }
 import ./old_routine { OldCode }
 import ./periods { Closing, DayOfMonth, month_end }
-import ./terms { ExtraMonths, Percent, Split, Threshold }
+import ./terms { ExtraMonths, Minimum, Percent, Split, Threshold, Wait, WaitLimit }
 
 pub type Step =
   | begin(name: Text)
@@ -13,6 +13,7 @@ pub type Step =
   | close(Closing)
   | on_holiday(Shift)
   | split(Split)
+  | wait(Wait)
   | old_code(OldCode)
 
 pub Step is Shown {
@@ -31,6 +32,8 @@ pub Step is Shown {
       }
       :on_holiday(shift) => "on a bank holiday, pay {shift.name}"
       :split(split) => "above {split.above_yen.with_commas()} yen, hold back {split.percent}% for {months_text(split.extra_months)}"
+      :wait(wait) =>
+        "under {wait.under_yen.with_commas()} yen, wait up to {wait.closings.with_noun("closing")}"
       :old_code(code) => "old code {code}"
     }
   }
@@ -49,6 +52,7 @@ table example(first_word: Str) -> Str? {
   "close" => "close on day 20, pay 1 month later at month end"
   "on"    => "on a bank holiday, pay earlier"
   "above" => "above 1,000,000 yen, hold back 40% for 2 months"
+  "under" => "under 10,000 yen, wait up to 2 closings"
   "old"   => "old code 20130"
   else    => none
 }
@@ -67,14 +71,17 @@ pub fn Step.parse(line: Str) -> Step {
     ["on", "a", "bank", "holiday", "pay", "later"] => :on_holiday(:later)
     ["above", yen, "yen", "hold", "back", percent, "for", months, "month" | "months"] =>
       :split(parse_split(yen, percent, months))
+    ["under", yen, "yen", "wait", "up", "to", count, "closing" | "closings"] =>
+      :wait(parse_wait(yen, count))
     ["old", "code", digits] => :old_code(parse_old_code(digits))
     else => fail unreadable(words.first() else "")
   }
 }
 
 fn unreadable(first_word: Str) -> Mistake {
-  step = example(first_word)
-    else return Mistake { message: "a line begins with terms, supplier, close, on, above or old" }
+  step = example(first_word) else return Mistake {
+    message: "a line begins with terms, supplier, close, on, above, under or old",
+  }
 
   Mistake { message: "expected a step like \"{step}\"" }
 }
@@ -132,6 +139,16 @@ fn parse_percent(text: Str) -> Percent? {
   digits = try text.strip_suffix("%")
   Percent.of(try digits.parse_digits(10))
 }
+
+fn parse_wait(yen: Str, count: Str) -> Wait {
+  Wait {
+    under_yen: Minimum.of(input.yen(yen))
+      else fail Mistake { message: "the amount has to be at least 1 yen" },
+    closings: parse_wait_limit(count) else fail Mistake { message: "wait from 1 to 12 closings" },
+  }
+}
+
+fn parse_wait_limit(digits: Str) -> WaitLimit? { WaitLimit.of(try digits.parse_digits(10)) }
 
 pub fn parse_old_code(digits: Str) -> OldCode {
   OldCode.parse(digits) else fail Mistake {

@@ -10,6 +10,10 @@ test "each step is read" {
   expect Step.parse("on a bank holiday, pay later") == :on_holiday(:later)
   expect Step.parse("above 1,000,000 yen, hold back 40% for 2 months")
     == :split(Split { above_yen: 1_000_000, percent: 40, extra_months: 2 })
+  expect Step.parse("under 10,000 yen, wait up to 12 {each("closing", "closings")}")
+    == :wait(Wait { under_yen: 10_000, closings: 12 })
+  expect Step.parse("under 1 yen, wait up to 1 closing")
+    == :wait(Wait { under_yen: 1, closings: 1 })
   expect Step.parse("old code 20130")
     == :old_code(OldCode { closing_day: 20, months_later: 1, pay_day: 30 })
 }
@@ -28,7 +32,8 @@ fn mistake_in(line: Str) -> Text {
 }
 
 test "a wrong step says what's wrong" {
-  expect mistake_in("pay soon") == "a line begins with terms, supplier, close, on, above or old"
+  expect mistake_in("pay soon")
+    == "a line begins with terms, supplier, close, on, above, under or old"
   expect mistake_in("terms") == "a name is missing"
   expect mistake_in(each("close", "close on day 20", "close on day 20, pay 1 month later"))
     == `expected a step like "close on day 20, pay 1 month later at month end"`
@@ -43,5 +48,13 @@ test "a wrong step says what's wrong" {
   expect mistake_in("above -5 yen, hold back 40% for 1 month") == "the amount can't be negative"
   expect mistake_in("above 5 yen, hold back 40% for 0 months")
     == `"0" isn't a number of months, from 1 up`
+  expect mistake_in("under {each(0, -5)} yen, wait up to 2 closings")
+    == "the amount has to be at least 1 yen"
+  expect mistake_in("under 1.5 yen, wait up to 2 closings") == `"1.5" isn't a whole number of yen`
+  expect mistake_in("under 5 yen, wait up to {each("0", "13", "-1", "two")} closings")
+    == "wait from 1 to 12 closings"
+  expect mistake_in(
+    "under 5 yen, wait {each("2 closings", "up to 2 months", "up to 2 closings more")}"
+  ) == `expected a step like "under 10,000 yen, wait up to 2 closings"`
   expect mistake_in("old code 31130").starts_with(`"31130" isn't an old code`)
 }

@@ -11,6 +11,7 @@ pub data Terms {
   closings: Closings,
   shift: Shift,
   split: Split? = none,
+  wait: Wait? = none,
   old_code: OldCode? = none,  // What the clerks gave the old routine for these terms.
 }
 
@@ -20,6 +21,12 @@ pub type ExtraMonths = Size where it >= 1
 
 // If a period's total is above the threshold, a part of it is held back and paid later.
 pub data Split { above_yen: Threshold, percent: Percent, extra_months: ExtraMonths }
+
+pub type Minimum = Int where it >= 1
+pub type WaitLimit = Int where 1 <= it <= 12
+
+// A total that's too small for a transfer is carried forward, at up to this many closings in a row.
+pub data Wait { under_yen: Minimum, closings: WaitLimit }
 
 // `agreed` is the day that the terms name, and `date` is the bank day on which it's paid.
 pub data PayDay { agreed: Date, date: Date }

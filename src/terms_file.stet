@@ -5,7 +5,7 @@ import ./input { BadLine, Mistake }
 import ./old_routine { OldCode }
 import ./periods { Closing }
 import ./steps { Step }
-import ./terms { Split, Terms }
+import ./terms { Split, Terms, Wait }
 
 // Terms that are still being read, and the line on which they began.
 type Draft {
@@ -15,6 +15,7 @@ type Draft {
   closings: List<Closing> = [],
   shift: Shift? = none,
   split: Split? = none,
+  wait: Wait? = none,
   old_code: OldCode? = none,
 }
 
@@ -55,6 +56,10 @@ fn Draft.add(edit self, step: Step) {
       if @split is not none { fail repeated("a step for large totals") }
       @split = split
     }
+    :wait(wait) => {
+      if @wait is not none { fail repeated("a step for small totals") }
+      @wait = wait
+    }
     :old_code(code) => {
       if @old_code is not none { fail repeated("an old code") }
       @old_code = code
@@ -80,6 +85,7 @@ fn Draft.finish(self) -> Terms {
     closings: @closings.sorted_by(closing => closing.day),
     shift,
     split: @split,
+    wait: @wait,
     old_code: @old_code,
   }
 }
@@ -90,6 +96,7 @@ fn print_terms(terms: Terms) -> Text {
   var steps = terms.closings.map(closing => Step.close(closing))
   steps.push(:on_holiday(terms.shift))
   if terms.split is some(split) { steps.push(:split(split)) }
+  if terms.wait is some(wait) { steps.push(:wait(wait)) }
   if terms.old_code is some(code) { steps.push(:old_code(code)) }
   for name in terms.suppliers { steps.push(:supplier(name)) }
 

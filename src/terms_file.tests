@@ -22,9 +22,10 @@ test "terms read back as they're printed" (
   closings: Closings,
   shift: Shift,
   split: Split?,
+  wait: Wait?,
   old_code: OldCode?,
 ) {
-  terms = Terms { name: "any", suppliers: ["a", "b"], closings, shift, split, old_code }
+  terms = Terms { name: "any", suppliers: ["a", "b"], closings, shift, split, wait, old_code }
   expect parse(print([terms])) == [terms]
 }
 
@@ -58,6 +59,8 @@ test "terms that could be read in two ways are refused" {
     == "14: these terms already have an old code"
   expect problem_in(sample + "above 1 yen, hold back 1% for 1 month\n".repeat(2))
     == "14: these terms already have a step for large totals"
+  expect problem_in(sample + "under 5 yen, wait up to 1 closing\n".repeat(2))
+    == "14: these terms already have a step for small totals"
 }
 
 test "a supplier can't get a second account by being typed in another width" {
