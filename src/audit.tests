@@ -7,7 +7,7 @@ import ./bank { Shift }
 import ./old_routine { OldCode }
 import ./periods { Closing, DayOfMonth, period_of }
 import ./samples { day }
-import ./terms { Split, Terms }
+import ./terms { Split, Terms, Wait, WaitLimit }
 import ./terms_file
 
 // Reads the report back, and returns the invoice numbers in its order.
@@ -51,7 +51,14 @@ type Offset = Int where 0 <= it <= 100
 data Bill { supplier: Supplier, offset: Offset, yen: i8 }
 
 // The terms are close to their code, so that the old routine is often right.
-data Deal { code: OldCode, is_coded: Bool, closes_on: DayOfMonth?, shift: Shift, is_split: Bool }
+data Deal {
+  code: OldCode,
+  is_coded: Bool,
+  closes_on: DayOfMonth?,
+  shift: Shift,
+  is_split: Bool,
+  waits: WaitLimit?,
+}
 
 fn Deal.terms(self, supplier: Int) -> Terms {
   closing = Closing {
@@ -66,6 +73,7 @@ fn Deal.terms(self, supplier: Int) -> Terms {
     closings: [closing],
     shift: @shift,
     split: if @is_split { Split { above_yen: 20, percent: 10, extra_months: 1 } } else { none },
+    wait: @waits.map(closings => Wait { under_yen: 40, closings }),
     old_code: if @is_coded { @code } else { none },
   }
 }
@@ -78,11 +86,14 @@ fn Bill.date(self) -> time.Date {
 fn model_is_listed(bill: Bill, bills: [Bill], terms: Terms, calendar: Calendar) -> Bool {
   code = terms.old_code else return false
   own = bills.filter(other => other.supplier == bill.supplier)
-  periods = Set.of(own.map(other => period_of(terms.closings, other.date()))).keys()
-  var paid = 0
-  for period in periods.sorted_by(period => period.closes) {
+  var paid = 0, waited = 0, date = day("2027-11-25")
+  while date.year < 2030 {
+    period = period_of(terms.closings, date)
+    date = period.closes.plus_days(1) else panic("it's in the calendar")
     owed = own.filter(other => other.date() <= period.closes).sum(other => Int(other.yen)) - paid
-    if owed <= 0 { continue }
+    may_wait = terms.wait is some(wait) and owed < wait.under_yen and waited < wait.closings
+    waited = if owed > 0 and may_wait { waited + 1 } else { 0 }
+    if owed <= 0 or may_wait { continue }
     paid += owed
     if period.closes < bill.date() { continue }
 

@@ -754,3 +754,82 @@ test "compare mentions the wait, and keeps its dates" with scenarios {
       """)
   })
 }
+
+const small_terms = """
+  terms Small
+    close at month end, pay 1 month later on day 5
+    on a bank holiday, pay later
+    under 10,000 yen, wait up to 2 closings
+    old code 30105
+    supplier Baba
+    supplier Chiba
+    supplier Doi
+  """
+
+const small_invoices = """
+  Baba,B-1,2027-02-10,9999
+  Chiba,C-1,2027-01-10,4000
+  Chiba,C-2,2027-02-10,6000
+  Chiba,C-3,2027-03-10,10000
+  Doi,D-1,2027-01-10,3000
+  Doi,D-2,2027-02-10,-5000
+  Doi,D-3,2027-04-10,6000
+  Doi,D-4,2027-05-10,1000
+  """
+
+test "schedule pays a small total once it has grown or has waited long enough" with scenarios {
+  with_samples(() => {
+    write_file("holidays", golden_week)
+    write_file("terms", small_terms)
+    write_invoices(small_invoices)
+    expect run_command(schedule_command) == printed("""
+      {schedule_header}
+      2027-03-05,Chiba,10000,1 of 1,2027-03-05,2027-02-28,10000,C-1 / C-2
+      2027-04-05,Chiba,10000,1 of 1,2027-04-05,2027-03-31,10000,C-3
+      2027-05-06,Baba,9999,1 of 1,2027-05-05,2027-04-30,9999,B-1
+      2027-07-05,Doi,5000,1 of 1,2027-07-05,2027-06-30,5000,D-1 / D-2 / D-3 / D-4
+      """)
+  })
+}
+
+// The old routine misses the closing of A-1 and D-1, and so has the day that they wait for.
+test "audit lists a carried invoice last, unless its days agree" with scenarios {
+  with_samples(() => {
+    write_file("holidays", golden_week)
+    write_file(
+      "terms",
+      """
+        terms Month end
+          close at month end, pay 1 month later on day 25
+          on a bank holiday, pay earlier
+          above 1,000,000 yen, hold back 40% for 2 months
+          under 10,000 yen, wait up to 1 closing
+          old code 30125
+          supplier Aoki
+          supplier Baba
+          supplier Chiba
+          supplier Doi
+        """,
+    )
+
+    write_invoices("""
+      Aoki,A-1,2027-01-31,5000
+      Baba,B-1,2027-01-12,5000
+      Baba,B-2,2027-02-12,999000
+      Chiba,C-1,2027-03-15,-7000
+      Doi,D-1,2027-03-31,8000
+      Doi,D-2,2027-04-20,2000000
+      Doi,D-3,2027-06-10,20000
+      """)
+
+    expect run_command(audit_command) == printed("""
+      {audit_header}
+      Month end,due on a bank holiday or a weekend,Doi,D-3,2027-06-10,20000,2027-07-25,2027-07-23,
+      Month end,paid at once though the total is split,Baba,B-2,2027-02-12,999000,2027-03-25,2027-03-25,2027-05-25
+      Month end,paid at once though the total is split,Doi,D-1,2027-03-31,8000,2027-05-25,2027-05-25,2027-07-23
+      Month end,paid at once though the total is split,Doi,D-2,2027-04-20,2000000,2027-05-25,2027-05-25,2027-07-23
+      Month end,carried forward to a later closing,Baba,B-1,2027-01-12,5000,2027-02-25,2027-03-25,2027-05-25
+      "Month end","carried forward to a later closing","Chiba","C-1","2027-03-15","-7000","2027-04-25","",""
+      """)
+  })
+}

@@ -58,6 +58,14 @@ pub fn period_of(closings: Closings, invoice_date: Date) -> Period {
   Period { closes: day_in_month(invoice_date, 1, closings[0].day), closing: closings[0] }
 }
 
+pub fn period_after(closings: Closings, closes: Date) -> Period {
+  claim if succeeds {
+    is_next_closing(closings, closes, result.closes) and has_right_step(closings, result)
+  }
+
+  period_of(closings, closes.plus_days(1) else fail OutOfCalendar {})
+}
+
 // Returns the agreed pay day, which may be a holiday. The second part of a split is paid on the
 // same day of the month, `extra_months` later.
 pub fn Period.agreed_pay_day(self, extra_months: Size = 0) -> Date {
@@ -86,6 +94,12 @@ pub spec fn is_closing_date(closings: [Closing], date: Date) -> Bool {
 pub spec fn is_in_period(closings: [Closing], date: Date, closes: Date) -> Bool {
   is_closing_date(closings, closes) and date <= closes and every other: Date {
     if date <= other < closes { not is_closing_date(closings, other) }
+  }
+}
+
+pub spec fn is_next_closing(closings: [Closing], closes: Date, next: Date) -> Bool {
+  is_closing_date(closings, next) and closes < next and every other: Date {
+    if closes < other < next { not is_closing_date(closings, other) }
   }
 }
 

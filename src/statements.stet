@@ -2,7 +2,9 @@
 
 import time { Date }
 import ./bank { Calendar, is_bank_day }
-import ./periods { Closings, Period, has_right_step, is_in_period, period_of }
+import ./periods {
+  Closings, Period, has_right_step, is_in_period, is_next_closing, period_after, period_of,
+}
 import ./terms { Payment, Terms, are_agreed_payments }
 
 // A return or a discount has a negative amount.
@@ -12,8 +14,9 @@ pub data Statement {
   period: Period,
   invoices: List<Invoice>,  // The period's own, even if a later closing settles them.
   brought_forward: Int,
-  total: Int,               // The invoices, and what's brought forward.
+  total: Int,  // The invoices, and what's brought forward.
   payments: List<Payment>,  // If there are none, the total is carried forward.
+  waits: Size,  // At how many closings in a row it has now waited, or 0 if it isn't waiting.
 }
 
 pub data TotalTooLarge { closes: Date }
@@ -37,7 +40,7 @@ pub fn unsettled(all: [Statement]) -> List<Invoice> {
   all[from..].flat_map(statement => statement.invoices)
 }
 
-// Returns the statements in the order of their closings.
+// Returns a statement for each closing that has invoices or a waiting total, in their order.
 pub fn statements(terms: Terms, calendar: Calendar, invoices: [Invoice]) -> List<Statement> {
   // A statement has all of its period's invoices and no others, whatever the holidays are.
   claim if succeeds {
@@ -65,13 +68,17 @@ pub fn statements(terms: Terms, calendar: Calendar, invoices: [Invoice]) -> List
     every statement in result { is_paid_properly(statement, calendar) }
   }
 
-  // Each period is paid as its own step says, in these terms.
+  // A total that doesn't wait is paid as its closing's step says, in these terms.
   claim if succeeds {
     every statement in result {
       has_right_step(terms.closings, statement.period)
-        and are_agreed_payments(
-          terms, calendar, statement.period, statement.total, statement.payments,
-        )
+        and if statement.waits > 0 {
+          not statement.pays()
+        } else {
+          are_agreed_payments(
+            terms, calendar, statement.period, statement.total, statement.payments,
+          )
+        }
     }
   }
 
@@ -88,10 +95,21 @@ pub fn statements(terms: Terms, calendar: Calendar, invoices: [Invoice]) -> List
   batches = by_closing_date(terms.closings, invoices)
   var all = List<Statement>()
   for closes in batches.keys().sorted() {
+    close_while_waiting(terms, calendar, edit all, before: closes)
     all.push(next_statement(terms, calendar, all, batches[closes]))
   }
 
+  close_while_waiting(terms, calendar, edit all, before: none)
   all
+}
+
+// Takes a waiting total through closings without invoices. `before` is the next that has some.
+fn close_while_waiting(terms: Terms, calendar: Calendar, edit all: List<Statement>, before: Date?) {
+  while waited(all) > 0 {
+    period = period_after(terms.closings, all[all.size - 1].period.closes)
+    if period.closes == before { return }
+    all.push(next_statement(terms, calendar, all, Batch { period, invoices: [] }))
+  }
 }
 
 fn next_statement(
@@ -103,9 +121,12 @@ fn next_statement(
   Batch { period, invoices } = batch
   brought_forward = balance(earlier)
   total = total_of(brought_forward, invoices) else fail TotalTooLarge { closes: period.closes }
-  payments = terms.payments(calendar, period, total)
-  Statement { period, invoices, brought_forward, total, payments }
+  waits = if terms.lets_wait(total, waited(earlier)) { waited(earlier) + 1 } else { 0 }
+  payments: List<Payment> = if waits > 0 { [] } else { terms.payments(calendar, period, total) }
+  Statement { period, invoices, brought_forward, total, payments, waits }
 }
+
+fn waited(all: [Statement]) -> Size { all.last()?.waits else 0 }
 
 fn by_closing_date(closings: Closings, invoices: [Invoice]) -> Map<Date, Batch> {
   claim if succeeds {

@@ -1,7 +1,7 @@
 import ./bank { Shift }
 import ./periods { Closing, DayOfMonth, month_end }
 import ./samples { day }
-import ./terms { Percent, Split }
+import ./terms { Percent, Split, Wait, WaitLimit }
 
 fn twice_a_month() -> Terms {
   Terms {
@@ -50,9 +50,43 @@ test "it's the total with what's brought forward that has to fit" {
   ]) fails TotalTooLarge { closes: day("2027-03-31") }
 }
 
+fn paid_after_waiting(limit: WaitLimit, invoices: [Invoice]) -> List<Text> {
+  terms = Terms { ..twice_a_month(), wait: Wait { under_yen: 100, closings: limit } }
+  statements(terms, Calendar { holidays: Set() }, invoices)
+    .filter(statement => statement.pays())
+    .map(statement => "{statement.period.closes} {statement.total}")
+}
+
+test "a small total waits its closings out, even after the last invoice" {
+  expect paid_after_waiting(1, [invoice("2027-03-01", 100)]) == ["2027-03-15 100"]
+  expect paid_after_waiting(1, [invoice("2027-03-01", 99)]) == ["2027-03-31 99"]
+  expect paid_after_waiting(12, [invoice("2027-03-01", 1)]) == ["2027-09-15 1"]
+}
+
+test "a payment or a total of zero or less starts the count again, and a new invoice doesn't" {
+  first = invoice("2027-03-01", 5)
+  last = invoice("2027-04-01", 7)
+  expect paid_after_waiting(1, [first, last]) == ["2027-03-31 5", "2027-04-30 7"]
+  expect paid_after_waiting(2, [first, invoice("2027-03-16", -4), last]) == ["2027-04-15 8"]
+  expect paid_after_waiting(2, [first, invoice("2027-03-16", -5), last]) == ["2027-05-15 7"]
+  expect paid_after_waiting(2, [first, invoice("2027-03-16", -6), last]) == ["2027-05-15 6"]
+}
+
+test "a total that would wait past the year 9999 is refused, and not dropped" {
+  expect paid_after_waiting(2, [invoice("9999-12-01", 1)]) fails periods.OutOfCalendar {}
+}
+
 // The model walks the calendar a day at a time, from a winter that has a leap day.
 type Offset = Int where 0 <= it <= 200
 type FewMonths = Int where 0 <= it <= 3
+
+data ModelRow {
+  period: Period,
+  own: List<Invoice>,
+  brought_forward: Int,
+  total: Int,
+  paid: List<(Date, Int)>,
+}
 
 fn after(date: Date, days: Int) -> Date { date.plus_days(days) else panic("it's in the calendar") }
 fn nth_day(offset: Offset) -> Date { after(day("2027-11-25"), offset) }
@@ -91,6 +125,7 @@ test "statements match a model that walks the calendar" (
   pay_day: DayOfMonth,
   shift: Shift,
   percent: Percent,
+  wait: (u16, WaitLimit)?,
   holiday_offsets: List<Offset>,
   bills: List<(Offset, i16)>,
 ) {
@@ -105,34 +140,45 @@ test "statements match a model that walks the calendar" (
     closings,
     shift,
     split: Split { above_yen: 100, percent, extra_months: 2 },
+    wait: wait.map(((yen, limit)) => Wait { under_yen: Int(yen) + 1, closings: limit }),
   }
 
   holidays = holiday_offsets.map(nth_day)
   invoices = bills.map(((offset, yen)) => Invoice { number: "n", date: nth_day(offset), yen })
-  periods = Set.of(invoices.map(bill => model_period(closings, bill.date))).keys()
+  var expected = List<ModelRow>(), owed = 0, waited_at = List<Date>(), date = nth_day(0)
+  while owed > 0 or invoices.any(bill => bill.date >= date) {
+    period = model_period(closings, date)
+    own = invoices.filter(bill => date <= bill.date <= period.closes)
+    date = after(period.closes, 1)
+    if own.is_empty() and owed <= 0 { continue }
+
+    total = owed + own.sum(bill => bill.yen)
+    var paid = List<(Date, Int)>()
+    if total <= 0 {
+      waited_at.clear()
+    } else if terms.wait is some(step)
+        and total < step.under_yen
+        and waited_at.size != step.closings {
+      waited_at.push(period.closes)
+    } else {
+      waited_at.clear()
+      second = if total > 100 { total * percent / 100 } else { 0 }
+      paid.push((model_pay_date(period, 0, shift, holidays), total - second))
+      if second > 0 {
+        paid.push((model_pay_date(period, 2, shift, holidays), second))
+      }
+    }
+
+    expected.push(ModelRow { period, own, brought_forward: owed, total, paid })
+    owed = total - paid.sum(part => part.1)
+  }
 
   found = statements(terms, Calendar { holidays: Set.of(holidays) }, invoices)
-  expect found.map(statement => statement.period) == periods.sorted_by(period => period.closes)
-  var carried = 0
-  for statement in found {
-    period = statement.period
-    expect statement.invoices
-      == invoices.filter(bill => model_period(closings, bill.date) == period)
-
-    total = carried + statement.invoices.sum(bill => bill.yen)
-    expect statement.brought_forward == carried and statement.total == total
-    carried = min(total, 0)
-    if total <= 0 {
-      expect statement.payments.is_empty()
-      continue
-    }
-
-    second = if total > 100 { total * percent / 100 } else { 0 }
-    var expected: List<(Date, Int)> = [(model_pay_date(period, 0, shift, holidays), total - second)]
-    if second > 0 {
-      expected.push((model_pay_date(period, 2, shift, holidays), second))
-    }
-
-    expect statement.payments.map(payment => (payment.day.date, payment.yen)) == expected
-  }
+  expect expected == found.map(statement => ModelRow {
+    period: statement.period,
+    own: statement.invoices,
+    brought_forward: statement.brought_forward,
+    total: statement.total,
+    paid: statement.payments.map(payment => (payment.day.date, payment.yen)),
+  })
 }

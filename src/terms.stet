@@ -46,6 +46,11 @@ fn Split.held_back(self, total: Int) -> Int {
   total / 100 * @percent + total % 100 * @percent / 100  // This order can't overflow.
 }
 
+// Whether a total waits now, after it has waited at `waited` closings in a row.
+pub fn Terms.lets_wait(self, total: Int, waited: Int) -> Bool {
+  @wait is some(wait) and 0 < total < wait.under_yen and waited < wait.closings
+}
+
 pub fn Terms.pay_day(self, calendar: Calendar, period: Period, extra_months: Size = 0) -> PayDay {
   claim if succeeds { is_pay_day(self, calendar, period, extra_months, result) }
 
