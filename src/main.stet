@@ -10,6 +10,7 @@ import ./audit { audit }
 import ./bank { Calendar, Shift }
 import ./compare { compare, every_date }
 import ./input { BadLine }
+import ./ledger { ledger }
 import ./report { Refusal, Report }
 import ./rewrite { rewrite }
 import ./schedule { schedule }
@@ -19,6 +20,7 @@ import ./terms_file
 type Command =
   | rewrite(Codes)       // print the old digits as declared terms
   | schedule(Books)      // list the payments for a file of invoices
+  | ledger(Books)        // show what each closing is billed, pays and carries forward
   | compare(Comparison)  // compare the old routine with the terms on every date of some years
   | audit(Books)         // list the invoices that the old routine pays wrongly
 
@@ -102,6 +104,7 @@ fn run(command: Command) -> Text {
     :rewrite(options) =>
       terms_file.print(load(options.codes, text => rewrite(text, options.on_holiday)))
     :schedule(books) => run_on_books(books, schedule)
+    :ledger(books) => run_on_books(books, ledger)
     :compare(options) => run_comparison(options)
     :audit(books) => run_on_books(books, audit)
   }

@@ -56,6 +56,7 @@ test "rewrite prints a set of terms for each code" with scenarios {
 }
 
 const schedule_command = "schedule terms invoices --holidays holidays"
+const ledger_command = "ledger terms invoices --holidays holidays"
 const audit_command = "audit terms invoices --holidays holidays"
 const compare_command = "compare terms --holidays holidays --from 2027 --to 2027"
 
@@ -88,7 +89,8 @@ test "a spreadsheet can't change an invoice number" with scenarios {
   with_samples(() => {
     number = each("00123", "2027010800001234567", "3-12")
     write_invoices("Aoki Steel,{number},2027-02-01,500")
-    expect run_command(each(schedule_command, audit_command)).stdout.contains("\"'{number}\"")
+    expect run_command(each(schedule_command, ledger_command, audit_command)).stdout
+      .contains("\"'{number}\"")
   })
 }
 
@@ -99,6 +101,8 @@ test "a spreadsheet can't change a name, and still gets the dates and the yen as
     write_invoices("0042,1,2027-03-01,500\n0042,2,2027-03-02,-70")
     expect run_command(schedule_command).stdout.lines()[1].replace("\"", "")
       == "2027-03-31,'0042,430,1 of 1,2027-03-31,2027-03-31,430,'1 / 2"
+    expect run_command(ledger_command).stdout.lines()[1].replace("\"", "")
+      == "'0042,2027-03-31,0,430,430,0,2027-03-31,,'1 / 2"
     expect run_command(audit_command).stdout.lines()[2].replace("\"", "")
       == "'30/30,due on the 30th of a 31-day month,'0042,2,2027-03-02,-70,2027-03-30,2027-03-31,"
   })
@@ -369,7 +373,7 @@ fn model_warnings(holidays: [Date], scheduled: Str) -> Text {
   "{if years.is_empty() { "" } else { warning(listed) }}{start}{end}"
 }
 
-test "schedule and audit warn of just the days that the holidays don't cover" (
+test "schedule, ledger and audit warn of just the days that the holidays don't cover" (
   trade: Trade,
   listed: List<Holiday>,
 ) with scenarios {
@@ -381,6 +385,7 @@ test "schedule and audit warn of just the days that the holidays don't cover" (
     scheduled = run_command(schedule_command)
     expect scheduled.exit_code == 0
     expect scheduled.stderr == model_warnings(holidays, scheduled.stdout)
+    expect run_command(ledger_command).stderr == scheduled.stderr
     expect run_command(audit_command).stderr == scheduled.stderr
   })
 }
@@ -488,12 +493,12 @@ test "no report shows a payment on a listed holiday" (trade: Trade, open: List<H
 
 test "invoices that can't be paid are refused" with scenarios {
   with_samples(() => {
+    command = each(schedule_command, ledger_command)
     write_invoices("Aoki Steel,1,9999-12-01,5")
-    expect run_command(schedule_command)
-      == refused("Aoki Steel: a payment would fall after the year 9999")
+    expect run_command(command) == refused("Aoki Steel: a payment would fall after the year 9999")
 
     write_invoices("Aoki Steel,1,2027-01-04,9223372036854775807\nAoki Steel,2,2027-01-05,1")
-    expect run_command(schedule_command)
+    expect run_command(command)
       == refused("Aoki Steel: the total that closes on 2027-01-20 is too large")
   })
 }
@@ -701,7 +706,7 @@ test "a closing that pays nothing needs no holidays, and no pay day in the calen
   with_samples(() => {
     date = each("2040-01-04", "9999-12-01")
     write_invoices("Aoki Steel,1,{date},5\nAoki Steel,2,{date},-5")
-    result = run_command(each(schedule_command, audit_command))
+    result = run_command(each(schedule_command, ledger_command, audit_command))
     expect result.exit_code == 0 and result.stderr == ""
   })
 }
@@ -831,5 +836,67 @@ test "audit lists a carried invoice last, unless its days agree" with scenarios 
       Month end,carried forward to a later closing,Baba,B-1,2027-01-12,5000,2027-02-25,2027-03-25,2027-05-25
       "Month end","carried forward to a later closing","Chiba","C-1","2027-03-15","-7000","2027-04-25","",""
       """)
+  })
+}
+
+const ledger_header =
+  "\u{feff}supplier,closes,brought_forward,billed,paid,carried_forward,pay_on,second_part,invoices"
+
+test "ledger shows credits being carried, and doesn't warn of them" with scenarios {
+  with_samples(() => {
+    write_credits()
+    expect run_command(ledger_command) == printed("""
+      {ledger_header}
+      Aoki,2027-01-20,0,2000001,2000001,0,2027-02-26,2027-04-30,A-1
+      "Aoki","2027-02-20","0","-300000","0","-300000","","","A-2"
+      "Aoki","2027-04-20","-300000","1250000","950000","0","2027-05-31","","A-3"
+      Aoki,2027-05-20,0,0,0,0,,,A-4 / A-5
+      Aoki,2027-06-20,0,70000,70000,0,2027-07-30,,A-6
+      Doi,2027-01-20,0,40000,40000,0,2027-02-26,,D-1
+      "Doi","2027-02-20","0","-8000","0","-8000","","","D-2 / D-3"
+      """)
+  })
+}
+
+// Two of these closings meet on February 28, and count as one.
+const three_closings = """
+  terms Three closings
+    close on day 10, pay the same month on day 25
+    close on day 28, pay 1 month later on day 10
+    close at month end, pay 1 month later on day 20
+    on a bank holiday, pay earlier
+    above 1,000 yen, hold back 50% for 1 month
+    under 5,000 yen, wait up to 2 closings
+    supplier Goto
+  """
+
+test "ledger shows a closing without invoices only if it pays" with scenarios {
+  with_samples(() => {
+    write_file("holidays", golden_week)
+    write_file("terms", "{small_terms}\n\n{three_closings}\n")
+    write_invoices("{small_invoices}\nGoto,G-1,2027-02-05,4001")
+    expect run_command(ledger_command) == printed("""
+      {ledger_header}
+      Baba,2027-02-28,0,9999,0,9999,,,B-1
+      Baba,2027-04-30,9999,0,9999,0,2027-05-06,,
+      Chiba,2027-01-31,0,4000,0,4000,,,C-1
+      Chiba,2027-02-28,4000,6000,10000,0,2027-03-05,,C-2
+      Chiba,2027-03-31,0,10000,10000,0,2027-04-05,,C-3
+      Doi,2027-01-31,0,3000,0,3000,,,D-1
+      "Doi","2027-02-28","3000","-5000","0","-2000","","","D-2"
+      "Doi","2027-04-30","-2000","6000","0","4000","","","D-3"
+      Doi,2027-05-31,4000,1000,0,5000,,,D-4
+      Doi,2027-06-30,5000,0,5000,0,2027-07-05,,
+      Goto,2027-02-10,0,4001,0,4001,,,G-1
+      Goto,2027-03-10,4001,0,4001,0,2027-03-25,2027-04-23,
+      """)
+  })
+}
+
+test "ledger refuses a wait of more than 12 closings, and names its line" with scenarios {
+  with_samples(() => {
+    write_file("terms", small_terms.replace("up to 2", "up to 13"))
+    write_invoices("Baba,B-1,2027-02-10,9999")
+    expect run_command(ledger_command) == refused("terms:4: wait from 1 to 12 closings")
   })
 }

@@ -23,6 +23,9 @@ pub data TotalTooLarge { closes: Date }
 
 type Batch { period: Period, invoices: List<Invoice> }
 
+// After a credit, the period's own invoices can add up to more than an Int holds.
+pub fn Statement.billed(self) -> i128 { i128(@total) - @brought_forward }
+
 pub fn Statement.pays(self) -> Bool { not @payments.is_empty() }
 
 pub fn Statement.carried_forward(self) -> Int {
