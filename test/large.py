@@ -6,7 +6,6 @@ import os
 import random
 import re
 import subprocess
-from collections import Counter
 from datetime import date, timedelta
 from functools import cache
 
@@ -74,29 +73,40 @@ write("holidays", holidays)
 write("codes", ["supplier,code", *(f"{name},{c:02}{m}{p:02}" for name, (c, m, p) in code_of.items())])
 write("invoices", ["invoice,supplier,date,yen", *(f"{n},{s},{d},{y}" for n, (s, d, y) in invoices.items())])
 split = "  above 1,000,000 yen, hold back 35% for 2 months\n"
-terms = run("rewrite", "codes").replace("  old code", split + "  old code")
+wait = "  under 300,000 yen, wait up to 3 closings\n"
+terms = run("rewrite", "codes").replace("  old code", split + wait + "  old code")
 write("terms", [terms])
 suppliers = re.findall(r"supplier (.*)", terms)
 
-totals, numbers = Counter(), {}
-for number, (supplier, day, yen) in invoices.items():
-    period = supplier, closes(code_of[supplier], day)
-    totals[period] += yen
-    numbers.setdefault(period, []).append(number)
+numbers = {name: {} for name in suppliers}
+for number, (supplier, day, _) in sorted(invoices.items(), key=lambda item: item[1][1]):
+    numbers[supplier].setdefault(closes(code_of[supplier], day), []).append(number)
 
-payments, wrong, balances, unsettled = [], [], Counter(), {}
-for (supplier, closed), billed in sorted(totals.items()):
-    code, total = code_of[supplier], balances.pop(supplier, 0) + billed
-    members = sorted(unsettled.pop(supplier, []) + numbers[supplier, closed])
-    if total <= 0:
-        balances[supplier], unsettled[supplier] = total, members
-        continue
-    held = total * 35 // 100 if total > 1_000_000 else 0
-    payments.append((pay_day(code, closed), supplier, total - held, members))
-    if held:
-        payments.append((pay_day(code, closed, 2), supplier, held, members))
-    wrong += [n for n in members if held or old_day(code, invoices[n][1]) != pay_day(code, closed)]
-wrong += [number for members in unsettled.values() for number in members]
+payments, ledger, wrong, balances = [], [], [], {}
+for supplier, periods in numbers.items():
+    code, closed, carried, waited, unsettled = code_of[supplier], dates[0] - DAY, 0, 0, []
+    while periods or carried > 0:
+        closed = closes(code, closed + DAY)
+        own = periods.pop(closed, [])
+        unsettled += own
+        billed = sum(invoices[n][2] for n in own)
+        total, paid, first, second = carried + billed, 0, "", ""
+        waited = waited + 1 if 0 < total < 300_000 and waited < 3 else 0
+        if total > 0 and not waited:
+            held = total * 35 // 100 if total > 1_000_000 else 0
+            paid, first = total, pay_day(code, closed)
+            payments.append((first, supplier, total - held, unsettled))
+            if held:
+                second = pay_day(code, closed, 2)
+                payments.append((second, supplier, held, unsettled))
+            wrong += [(n, first, second) for n in unsettled if held or old_day(code, invoices[n][1]) != first]
+            unsettled = []
+        if own or paid:
+            row = supplier, closed, carried, billed, paid, total - paid, first, second, " / ".join(own)
+            ledger.append([str(cell) for cell in row])
+        carried = total - paid
+    wrong += [(number, "", "") for number in unsettled]
+    balances[supplier] = carried
 
 books = "terms", "invoices", "--holidays", "holidays"
 credits = [
@@ -106,11 +116,13 @@ credits = [
 ]
 assert credits
 rows = csv.DictReader(run("schedule", *books, warnings=credits).splitlines())
-found = [(r["pay_on"], r["supplier"], int(r["yen"]), sorted(r["invoices"].split(" / "))) for r in rows]
+found = [(r["pay_on"], r["supplier"], int(r["yen"]), r["invoices"].split(" / ")) for r in rows]
 assert sorted(found) == sorted(payments)
 
+assert list(csv.reader(run("ledger", *books).splitlines()))[1:] == ledger
+
 rows = csv.DictReader(run("audit", *books).splitlines())
-assert sorted(row["invoice"] for row in rows) == sorted(wrong)
+assert sorted((r["invoice"], r["new_day"], r["second_part"]) for r in rows) == sorted(wrong)
 
 report = run("compare", "terms", "--holidays", "holidays", "--from", "2026", "--to", "2035")
 counts = [int(n.replace(",", "")) for n in re.findall(r"([\d,]+) of 3,652 invoice dates", report)]
