@@ -7,7 +7,7 @@ import ./findings { Cause, findings, is_due_on, is_same_day, only_one_day_is_due
 import ./old_routine { OldCode, OldDate, was_answered }
 import ./periods { has_right_step, is_in_period }
 import ./report { Report, day_cell, is_csv_of, relies_on, shows_day }
-import ./statements { Invoice, Statement, unsettled }
+import ./statements { Invoice, Statement, carried_past, unsettled }
 import ./terms { PayDay, Payment, are_agreed_payments }
 
 const header: List<Text> = [
@@ -108,6 +108,15 @@ fn audit_account(account: Account, calendar: Calendar) -> List<Entry> {
   statements = account.statements(calendar)
   var entries = List<Entry>()
   for at, statement in statements {
+    invariant entries.map(entry => entry.invoice) + carried_past(statements[..at])
+      == statements[..at].flat_map(done => done.invoices)
+    invariant every entry in entries { is_entry_of(entry, account, statements) }
+    invariant every invoice in carried_past(statements[..at]) {
+      any own, earlier in statements {
+        earlier.invoices.has(invoice) and settling(statements, own) == settling(statements, at)
+      }
+    }
+
     if not statement.pays() { continue }
     entries.append(audit_carried(account, code, unsettled(statements[..at]), statement.payments))
     entries.append(audit_statement(account, code, calendar, statement))
@@ -125,6 +134,12 @@ fn audit_carried(
   payments: [Payment],
 ) -> List<Entry> {
   from account
+  claim result.map(entry => entry.invoice) == invoices
+  claim every entry in result {
+    invoices.has(entry.invoice) and is_settled_by(entry, account, payments)
+  }
+
+  claim every entry in result { was_answered(code, entry.invoice.date, entry.old_day) }
 
   if invoices.is_empty() { return [] }  // This saves a call into the routine's sandbox.
   old_days = old_routine.due_dates(code, invoices.map(invoice => invoice.date))
@@ -289,12 +304,14 @@ spec fn is_paid_on_bank_days(entry: Entry, calendar: Calendar) -> Bool {
 // Whether `entries` has each invoice of these statements once, and nothing else.
 spec fn is_audit_of(entries: [Entry], account: Account, statements: [Statement]) -> Bool {
   entries.map(entry => entry.invoice) == statements.flat_map(statement => statement.invoices)
-    and every entry in entries {
-      any at, statement in statements {
-        statement.invoices.has(entry.invoice)
-          and is_settled_by(entry, account, settling(statements, at))
-      }
-    }
+    and every entry in entries { is_entry_of(entry, account, statements) }
+}
+
+spec fn is_entry_of(entry: Entry, account: Account, statements: [Statement]) -> Bool {
+  any at, statement in statements {
+    statement.invoices.has(entry.invoice)
+      and is_settled_by(entry, account, settling(statements, at))
+  }
 }
 
 // The payments of the first statement that has any, from `at` on.

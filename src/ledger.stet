@@ -2,9 +2,9 @@
 
 import time
 import ./accounts { Account }
-import ./bank { Calendar, shows_bank_day }
+import ./bank { Calendar, is_bank_day, shows_bank_day }
 import ./report { Report, day_cell, is_csv_of, relies_on, shows_day }
-import ./statements { Statement }
+import ./statements { Statement, balance }
 import ./terms { Payment }
 
 const header: List<Text> = [
@@ -26,10 +26,7 @@ pub fn ledger(accounts: [Account], calendar: Calendar) -> Report {
 
   // No row shows a payment on a listed holiday, for either part.
   claim before Report.add_csv(_, _, _, printed) {
-    every cells in printed {
-      (cells[6] == "" or shows_bank_day(calendar, cells[6]))
-        and (cells[7] == "" or shows_bank_day(calendar, cells[7]))
-    }
+    every cells in printed { shows_bank_days(calendar, cells) }
   }
 
   rows = all_rows(accounts, calendar)
@@ -43,22 +40,56 @@ pub fn ledger(accounts: [Account], calendar: Calendar) -> Report {
 }
 
 fn all_rows(accounts: [Account], calendar: Calendar) -> List<Row> {
+  claim if succeeds {
+    result == accounts.flat_map(account => rows_of(account, calendar))
+  }
+
+  claim if succeeds {
+    every row in result { shows_bank_days(calendar, row.cells) }
+  }
+
   accounts.flat_map(account => rows_of(account, calendar))
 }
 
 fn rows_of(account: Account, calendar: Calendar) -> List<Row> {
-  var rows = List<Row>()
-  for statement in account.statements(calendar) {
-    if has_row(statement) { rows.push(row_for(account.supplier, statement)) }
+  // There's a row for each closing that has invoices or pays, in their order.
+  claim if succeeds {
+    shown = account.statements(calendar).filter(has_row)
+    result.size == shown.size
+      and every at, row in result { shows_statement(row, account.supplier, shown[at]) }
+  }
+
+  // Each row brings forward what the row before it carried, though closings may lie between them.
+  claim if succeeds {
+    every at, row in result {
+      row.cells[2] == if at == 0 { signed_decimal(0) } else { result[at - 1].cells[5].bytes }
+    }
+  }
+
+  claim if succeeds {
+    every row in result { shows_bank_days(calendar, row.cells) }
+  }
+
+  statements = account.statements(calendar)
+  proof hidden_closings_change_nothing(statements)
+  listed = statements.filter(has_row)
+  rows = listed.map(statement => row_for(account.supplier, statement))
+  prove every at, row in rows { shows_bank_days(calendar, row.cells) } by {
+    row_shows_bank_days(calendar, row, account.supplier, listed[at])
   }
 
   rows
 }
 
 // At any other closing, a total only goes on waiting.
-fn has_row(statement: Statement) -> Bool { statement.pays() or not statement.invoices.is_empty() }
+fn has_row(statement: Statement) -> Bool {
+  claim result == (statement.payments.size + statement.invoices.size > 0)
+
+  statement.pays() or not statement.invoices.is_empty()
+}
 
 fn row_for(supplier: Str, statement: Statement) -> Row {
+  proved require is_balanced(statement)
   claim shows_statement(result, supplier, statement)
 
   payments = statement.payments
@@ -78,14 +109,48 @@ fn row_for(supplier: Str, statement: Statement) -> Row {
 }
 
 spec fn shows_statement(row: Row, supplier: Str, statement: Statement) -> Bool {
-  row.payments == statement.payments
+  is_balanced(statement)
+    and row.payments == statement.payments
     and row.cells.size == header.size
     and row.cells[0] == supplier
     and row.cells[1] == time.date_text(statement.period.closes)
     and row.cells[2] == signed_decimal(statement.brought_forward)
-    and row.cells[3] == signed_decimal(statement.total - statement.brought_forward)
+    and row.cells[3] == signed_decimal(statement.invoices.sum(invoice => invoice.yen))
     and row.cells[4] == signed_decimal(statement.payments.sum(payment => payment.yen))
     and row.cells[5] == signed_decimal(statement.carried_forward())
     and shows_day(row.cells[6], statement.payments.get(0).map(payment => payment.day))
     and shows_day(row.cells[7], statement.payments.get(1).map(payment => payment.day))
+}
+
+spec fn is_balanced(statement: Statement) -> Bool {
+  statement.total == statement.brought_forward + statement.invoices.sum(invoice => invoice.yen)
+    and statement.total
+      == statement.payments.sum(payment => payment.yen) + statement.carried_forward()
+}
+
+spec fn shows_bank_days(calendar: Calendar, cells: [Text]) -> Bool {
+  cells.size == header.size
+    and (cells[6] == "" or shows_bank_day(calendar, cells[6]))
+    and (cells[7] == "" or shows_bank_day(calendar, cells[7]))
+}
+
+spec fn is_unbroken(all: [Statement]) -> Bool {
+  every at, statement in all {
+    statement.brought_forward == if at == 0 { 0 } else { all[at - 1].carried_forward() }
+  }
+}
+
+proof fn hidden_closings_change_nothing(all: [Statement]) {
+  require is_unbroken(all), every statement in all { is_balanced(statement) }
+  claim is_unbroken(all.filter(has_row))
+  claim (all.filter(has_row).last().map(last => last.carried_forward()) else 0)
+    == (all.last().map(last => last.carried_forward()) else 0)
+
+  if all.size > 0 { hidden_closings_change_nothing(all[..all.size - 1]) }
+}
+
+proof fn row_shows_bank_days(calendar: Calendar, row: Row, supplier: Str, statement: Statement) {
+  require shows_statement(row, supplier, statement)
+  require every payment in statement.payments { is_bank_day(calendar, payment.day.date) }
+  claim shows_bank_days(calendar, row.cells)
 }

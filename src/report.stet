@@ -21,14 +21,11 @@ pub fn Report.rely_on(edit self, day: PayDay) {
 }
 
 pub fn Report.warnings(self, calendar: Calendar) -> List<Text> {
-  claim result == @holiday_warnings(calendar) + @other_warnings
+  // There's one about the holidays exactly when the report rests on a day that they don't cover.
+  claim (result == @other_warnings) == every day in @pay_days { covers(calendar, day) }
 
-  @holiday_warnings(calendar) + @other_warnings
-}
-
-fn Report.holiday_warnings(self, calendar: Calendar) -> List<Text> {
-  // There's a warning exactly when the report rests on a day that the holidays don't cover.
-  claim result.is_empty() == every day in @pay_days { covers(calendar, day) }
+  // The others come last.
+  claim result.last_items(@other_warnings.size) == @other_warnings
 
   var warnings = List<Text>()
   years = calendar.unlisted_years(@pay_days)
@@ -45,7 +42,7 @@ fn Report.holiday_warnings(self, calendar: Calendar) -> List<Text> {
     warnings.push("the listed holidays end on {last}, so only weekends count after that")
   }
 
-  warnings
+  warnings + @other_warnings
 }
 
 // `name_columns` are those that a spreadsheet mustn't take for numbers or dates, as it would 00123.

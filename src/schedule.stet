@@ -79,15 +79,25 @@ fn plan_for(accounts: [Account], calendar: Calendar) -> Plan {
   }
 
   claim if succeeds {
-    every row in result.rows {
-      row.payment.yen > 0 and row.cells.size > 0 and shows_bank_day(calendar, row.cells[0])
-    }
+    every row in result.rows { can_be_paid(row, calendar) }
   }
 
   var rows = List<Row>(), balances = List<Balance>()
   for account in accounts {
+    invariant every row in rows { can_be_paid(row, calendar) }
+
     statements = account.statements(calendar)
-    rows.append(rows_of(account.supplier, statements))
+    prove every payment in statements.flat_map(statement => statement.payments) {
+      payment.yen > 0 and is_bank_day(calendar, payment.day.date)
+    }
+
+    own = rows_of(account.supplier, statements)
+    prove every row in own {
+      row.payment.yen > 0 and is_bank_day(calendar, row.payment.day.date)
+    }
+
+    prove every row in own { can_be_paid(row, calendar) }
+    rows.append(own)
     balances.push(Balance { supplier: account.supplier, yen: balance(statements) })
   }
 
@@ -145,4 +155,8 @@ spec fn shows_its_payment(row: Row, supplier: Str) -> Bool {
     and row.cells[1] == supplier
     and row.cells[2] == signed_decimal(row.payment.yen)
     and row.cells[4] == time.date_text(row.payment.day.agreed)
+}
+
+spec fn can_be_paid(row: Row, calendar: Calendar) -> Bool {
+  row.payment.yen > 0 and row.cells.size > 0 and shows_bank_day(calendar, row.cells[0])
 }
