@@ -42,13 +42,19 @@ pub fn audit(accounts: [Account], calendar: Calendar) -> Report {
 
   // No row shows a payment under the terms on a listed holiday, for either part.
   claim before Report.add_csv(_, _, _, rows) {
-    every cells in rows {
-      (cells[7] == "" or shows_bank_day(calendar, cells[7]))
-        and (cells[8] == "" or shows_bank_day(calendar, cells[8]))
+    every cells in rows { shows_bank_days(calendar, cells) }
+  }
+
+  audited = audit_accounts(accounts, calendar)
+
+  // Without this step, the claim about holidays needs a long search.
+  prove every entries in audited {
+    every entry in entries {
+      if entry.cells() returns cells { shows_bank_days(calendar, cells) }
     }
   }
 
-  report_on(audit_accounts(accounts, calendar))
+  report_on(audited)
 }
 
 // Returns a list for each account.
@@ -299,6 +305,12 @@ spec fn is_statement_of(account: Account, calendar: Calendar, statement: Stateme
 spec fn is_paid_on_bank_days(entry: Entry, calendar: Calendar) -> Bool {
   (if entry.new_day is some(day) { is_bank_day(calendar, day.date) })
     and if entry.second_part is some(day) { is_bank_day(calendar, day.date) }
+}
+
+spec fn shows_bank_days(calendar: Calendar, cells: [Text]) -> Bool {
+  cells.size == header.size
+    and (cells[7] == "" or shows_bank_day(calendar, cells[7]))
+    and (cells[8] == "" or shows_bank_day(calendar, cells[8]))
 }
 
 // Whether `entries` has each invoice of these statements once, and nothing else.

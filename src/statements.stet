@@ -92,9 +92,10 @@ pub fn statements(terms: Terms, calendar: Calendar, invoices: [Invoice]) -> List
 
   var all = List<Statement>()
   for at, closes in dates {
+    // The statements so far are right, and end at the last date that's done.
     invariant is_history(terms, calendar, all)
-    invariant paid_in(all) + balance(all) == dates[..at].sum(done => billed_at(batches, done))
     invariant every statement in all { at > 0 and statement.period.closes <= dates[at - 1] }
+    invariant paid_in(all) + balance(all) == dates[..at].sum(done => billed_at(batches, done))
     invariant every statement in all {
       statement.invoices.is_empty() or has_batch(batches, statement)
     }
@@ -105,7 +106,6 @@ pub fn statements(terms: Terms, calendar: Calendar, invoices: [Invoice]) -> List
     add_statement(terms, calendar, edit all, batches[closes])
   }
 
-  prove every closes in dates { is_closed(batches, closes, all) }
   close_while_waiting(terms, calendar, edit all, before: none)
 
   // Each invoice has a batch, and each batch now has a statement.
@@ -147,10 +147,6 @@ fn close_while_waiting(terms: Terms, calendar: Calendar, edit all: List<Statemen
   }
 
   while waited(all) > 0 {
-    invariant is_history(terms, calendar, all)
-    invariant paid_in(all) + balance(all) == paid_in(old all) + balance(old all)
-    invariant every statement in old all { all.has(statement) }
-    invariant every statement in all { statement.invoices.is_empty() or (old all).has(statement) }
     invariant if before is some(closes) {
       every statement in all { statement.period.closes < closes }
     }
@@ -253,10 +249,6 @@ fn closing_dates(batches: Map<Date, Batch>) -> List<Date> {
     every j in 0..dates.size {
       if i != j { dates[j] != dates[i] }
     }
-  }
-
-  prove every i in 0..dates.size {
-    every j in 0..i { dates[j] <= dates[i] }
   }
 
   prove batches.keys().sum(closes => billed_at(batches, closes)) == billed(batches.entry_list())
