@@ -487,7 +487,10 @@ test "no report shows a payment on a listed holiday" (trade: Trade, open: List<H
 
     report = run_command(audit_command).stdout
     audited = dates_under("new_day", report) + dates_under("second_part", report)
-    for date in scheduled + compared + audited { expect not holidays.has(date) }
+
+    shown = run_command(ledger_command).stdout
+    in_ledger = dates_under("pay_on", shown) + dates_under("second_part", shown)
+    for date in scheduled + compared + audited + in_ledger { expect not holidays.has(date) }
   })
 }
 
@@ -898,5 +901,33 @@ test "ledger refuses a wait of more than 12 closings, and names its line" with s
     write_file("terms", small_terms.replace("up to 2", "up to 13"))
     write_invoices("Baba,B-1,2027-02-10,9999")
     expect run_command(ledger_command) == refused("terms:4: wait from 1 to 12 closings")
+  })
+}
+
+test "ledger shows what was billed exactly, even if only a credit makes the total fit"
+    with scenarios {
+  with_samples(() => {
+    write_invoices("""
+      Aoki Steel,A-1,2027-01-04,-9223372036854775808
+      Aoki Steel,A-2,2027-02-04,9223372036854775807
+      Aoki Steel,A-3,2027-02-05,6
+      """)
+
+    expect run_command(ledger_command).stdout.lines()[2].replace("\"", "")
+      == "Aoki Steel,2027-02-20,-9223372036854775808,9223372036854775813,5,0,2027-03-31,,A-2 / A-3"
+  })
+}
+
+test "only the closing that pays a waiting total can cause a holiday warning" with scenarios {
+  with_samples(() => {
+    write_file("terms", small_terms)
+    write_invoices("Baba,B-1,2027-02-10,9999")  // It's due on May 5, and not March 5 or April 5.
+    command = each(schedule_command, ledger_command, audit_command)
+
+    write_file("holidays", "2027-04-29\n2027-12-31")
+    expect run_command(command).stderr == ""
+
+    write_file("holidays", "2027-01-01\n2027-04-29")
+    expect run_command(command).stderr == end_warning("2027-04-29")
   })
 }
