@@ -12,13 +12,15 @@ duedates.foreign beside the program.
     tmp/duedates compare sample/terms.txt --holidays sample/holidays.txt --from 2026 --to 2029
     tmp/duedates audit sample/terms.txt sample/invoices.csv --holidays sample/holidays.txt
     tmp/duedates schedule sample/terms.txt sample/invoices.csv --holidays sample/holidays.txt
+    tmp/duedates ledger sample/terms.txt sample/invoices.csv --holidays sample/holidays.txt
 
 | Command | What it prints |
 |-|-|
 | `rewrite` | The old codes as declared terms, ready for you to add what the digits couldn't say. They pay earlier on a holiday, unless you give `--on-holiday later`. |
 | `compare` | Where the old routine and the terms differ, over every invoice date of those years, by terms and cause. It shows three runs of dates for each cause, or every one with `--all`. |
-| `audit` | Those of your invoices that the old routine pays wrongly, by terms and cause, as CSV. |
-| `schedule` | The payments to make under the terms, in date order, as CSV. |
+| `audit` | Those of your invoices that the old routine pays wrongly, by terms and cause, as CSV. A carried invoice has the days of the total that settles it, or none if nothing does. |
+| `schedule` | The payments to make under the terms, in date order, as CSV. Each lists all the invoices that it settles, oldest first. |
+| `ledger` | What each closing brings forward, is billed, pays and carries forward, by supplier and date, as CSV. It has a row for each closing that has invoices or pays. |
 
 A part of that comparison:
 
@@ -40,6 +42,7 @@ has sets of terms like this:
       close at month end, pay 1 month later on day 20
       on a bank holiday, pay earlier
       above 1,000,000 yen, hold back 40% for 2 months
+      under 10,000 yen, wait up to 2 closings
       old code 30120
       supplier Endo Foods
       supplier 千葉製紙
@@ -60,11 +63,27 @@ An invoice goes to the first closing on or after its date, and each supplier has
 
 A list of holidays covers only the days from its earliest date through its latest, in whatever order
 its lines come, so listing January 1 and December 31 covers a whole year. If a payment is due on, or
-moved to, a day outside the list or in a year with no holiday, `schedule`, `audit` and `compare`
-warn on standard error. The report and the exit code stay the same. A holiday that's missing inside
+moved to, a day outside the list or in a year with no holiday, every command but `rewrite`
+warns on standard error. The report and the exit code stay the same. A holiday that's missing inside
 a list isn't noticed.
 
     duedates: warning: the listed holidays end on 2027-03-22, so only weekends count after that
+
+## Carrying forward
+A period's total is its own invoices plus what's brought forward from the supplier's previous
+closing. A total of zero or less makes no payment, and is carried to the next closing.
+
+With an `under` step, of at least 1 yen and 1 to 12 closings, a total above zero and strictly under
+that amount waits: it's carried too. Once it has waited at that many closings in a row, the next one
+pays it, however small. Closings without invoices count, even after the file's last invoice. A
+payment, or a total of zero or less, starts the count again.
+
+A total is paid by the step of the closing that pays it, and a later credit never reduces it. After
+any holiday warnings, `schedule` warns of each supplier whose last total is negative:
+
+    duedates: warning: a credit of 8,000 yen with Aoki is still unused
+
+A run knows only its own file, so an unused credit goes into a new file as a negative invoice.
 
 ## What's proved
 These hold for any input that isn't refused.
@@ -78,32 +97,41 @@ These hold for any input that isn't refused.
 **Working out a supplier's payments**
 - Each invoice is in exactly one closing period, the one that ends at the next closing.
   Which period that is doesn't depend on the holidays.
-- A period is due in the month and on the day that its own step names. If two closings meet in a
-  short month, that's the earlier one's step. A second part is due the agreed months later.
+- Each closing brings forward just what the one before it carried. Its total is paid in full, unless
+  it's zero or less or the terms have it wait, and then all of it is carried.
+- Money that we owe waits no more closings in a row than its terms allow, with or without invoices,
+  and none is left unpaid at the end.
+- A total is due in the month and on the day that the paying closing's step names. If two closings
+  meet in a short month, that's the earlier one's step. A second part is due the agreed months later.
 - A payment moves to the nearest bank day in the direction that its terms name, or later if earlier
   would be before the closing. None falls on a listed holiday or a weekend, or before its closing.
-- A period's payments add up to its invoices, in whole yen. Only a total above the threshold is
-  split, and the second part is the agreed share, rounded down.
+- No payment is zero or negative. A paid total's parts add up to it, in whole yen. Only a total above
+  the threshold is split, and the second part is the agreed share, rounded down.
 
 **Reporting**
 - `schedule` has one row for each of those payments and no other, in date order, with its day,
-  agreed day, supplier and yen. The rows add up to the invoices.
-- `audit` lists an invoice, once, exactly when its supplier has an old code, and either the old
-  routine's answer isn't the day that `schedule` has for it or its total is split. The row has its
-  terms, supplier, number, date and yen, that day, and the day of any second part.
-- Neither shows a payment under the declared terms on a listed holiday or a weekend, in `pay_on`,
-  `new_day` or `second_part`.
+  agreed day, supplier and yen. The rows, less the unused credits, add up to the invoices. It has a
+  credit warning for just those suppliers whose last total is negative.
+- `ledger` has one row for each closing that has invoices or pays, with its supplier, date, amounts
+  and pay days. In each row, brought forward plus billed equals paid plus carried forward, and the
+  supplier's next row brings that forward. `paid` is the sum of that closing's payments, which are
+  the ones that `schedule` lists.
+- `audit` lists an invoice, once, exactly when its supplier has an old code, and nothing settles it,
+  or the total that does is split, or isn't paid on the old routine's day. The row has its terms,
+  supplier, number, date and yen, and the days that `schedule` has for that total.
+- None of the three shows a payment under the declared terms on a listed holiday or a weekend, in
+  `pay_on`, `new_day` or `second_part`.
 - Comparing a set of terms on some dates finds, for each date, the routine's answer and the day that
   the terms name, and marks a difference exactly when they aren't the same day.
 - Every date in a run that `compare` prints has that run's old day and new day, which come from
   the code and the terms that the run is listed under.
-- `schedule` and `audit` note the day that each payment they work out is due on, and the day that
-  it's moved to. `compare` does so for every date that it compares, whether or not it differs.
-- A report has a warning exactly when a noted day is before the first listed holiday, after the
-  last, or in a year with none.
+- `schedule`, `ledger` and `audit` note the day that each payment they work out is due on, and the
+  day that it's moved to. `compare` does so for every date that it compares, whether or not it differs.
+- A report has a holiday warning exactly when a noted day is before the first listed holiday, after
+  the last, or in a year with none.
 
-The proofs of `schedule` and `audit` end at the CSV text, and rely on the claims of Stet's csv
-library. Both the code and the claims use Stet's unicode library to trim text and to match names.
+The proofs of `schedule`, `ledger` and `audit` end at the CSV text, and rely on the claims of Stet's
+csv library. Both the code and the claims use Stet's unicode library to trim text and to match names.
 
 ## What's checked at run time
 - That no supplier is under two sets of terms. The terms file is refused if one is, and that's
@@ -120,13 +148,13 @@ library. Both the code and the claims use Stet's unicode library to trim text an
 - That good input isn't refused.
 - main, which opens the files, passes them on, and prints the report and the warnings.
 - The words of the warnings, their order, and that no other days are noted for them.
-- The other columns of `schedule` and `audit`, the order of `audit`'s rows, and which cause a
-  difference is given.
+- The other columns of `schedule`, `ledger` and `audit`, such as `schedule`'s `closes` and the lists
+  of invoices, the order of `audit`'s rows, and which cause a difference is given.
 - That `compare` prints each set of terms, and has a run for each date that differs and no other.
-- Turning the runs of `compare` into text.
+- Turning the runs of `compare` into text, and its lines about the split and the wait.
 - Marking names and invoice numbers so that a spreadsheet keeps them. No test opens a spreadsheet.
 - The C routine, and turning dates into its numbers and back. It runs in a sandbox, with no files
   and no network.
 
 The tests compare payments with a model that walks the calendar, `audit` and `compare` with models
-that take one invoice date at a time, and all three reports with Python on 200,000 invoices.
+that take one invoice date at a time, and all four reports with Python on 200,000 invoices.
