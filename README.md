@@ -102,11 +102,12 @@ These hold for any input that isn't refused.
 - Money that we owe waits no more closings in a row than its terms allow, with or without invoices,
   and none is left unpaid at the end.
 - A total is due in the month and on the day that the paying closing's step names. If two closings
-  meet in a short month, that's the earlier one's step. A second part is due the agreed months later.
+  meet in a short month, that's the earlier one's step. A second part is due the agreed months
+  later.
 - A payment moves to the nearest bank day in the direction that its terms name, or later if earlier
   would be before the closing. None falls on a listed holiday or a weekend, or before its closing.
-- No payment is zero or negative. A paid total's parts add up to it, in whole yen. Only a total above
-  the threshold is split, and the second part is the agreed share, rounded down.
+- No payment is zero or negative. A paid total's parts add up to it, in whole yen. Only a total
+  above the threshold is split, and the second part is the agreed share, rounded down.
 
 **Reporting**
 - `schedule` has one row for each of those payments and no other, in date order, with its day,
@@ -126,12 +127,14 @@ These hold for any input that isn't refused.
 - Every date in a run that `compare` prints has that run's old day and new day, which come from
   the code and the terms that the run is listed under.
 - `schedule`, `ledger` and `audit` note the day that each payment they work out is due on, and the
-  day that it's moved to. `compare` does so for every date that it compares, whether or not it differs.
+  day that it's moved to. `compare` does so for every date that it compares, whether or not it
+  differs.
 - A report has a holiday warning exactly when a noted day is before the first listed holiday, after
   the last, or in a year with none.
 
 The proofs of `schedule`, `ledger` and `audit` end at the CSV text, and rely on the claims of Stet's
-csv library. Both the code and the claims use Stet's unicode library to trim text and to match names.
+csv library. Both the code and the claims use Stet's unicode library to trim text and to match
+names.
 
 ## What's checked at run time
 - That no supplier is under two sets of terms. The terms file is refused if one is, and that's
