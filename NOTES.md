@@ -1,7 +1,11 @@
 # Notes
 
 ## Open questions
-None.
+- May `pay later within the month` leave the month when it can't move back? Terms that close and pay
+  at the same month end close on Saturday 2027-07-31, and the ticket's words would pay them on Friday
+  the 30th, before the total is known. Rule 5 outranks that, so they're paid on Monday, August 2,
+  with no warning. This happens only if there's no bank day from the closing to the end of the
+  agreed month.
 
 ## Rules that must always hold
 1. Every invoice belongs to exactly one closing period.
@@ -23,6 +27,9 @@ None.
 12. No payment is zero or negative.
 13. Money that we owe waits no more closings than its terms allow.
 14. A later credit never reduces an earlier closing's payment.
+15. Under `pay later within the month`, a payment that has a bank day left in its agreed month is made
+    just when `pay later` would make it.
+16. Under that step, a payment is made after its agreed month only if rule 5 leaves no other day.
 
 ## Other rules
 - The old routine is the one in legacy/, which was written from SPEC.md and has no fault that it
@@ -33,6 +40,8 @@ None.
 - In a month that's too short for it, a closing day or a pay day is the month's last day. If two
   closings then meet, they make one period, which is paid by the earlier one's step.
 - A closing never moves, even if it falls on a holiday.
+- If the bank is closed for the whole agreed month, `pay later within the month` moves a payment back
+  into an earlier month, though never past its closing.
 - An old code's 30 is always rewritten as the month end. Terms or a code that would pay before
   they close are refused.
 - A period's total is its own invoices plus what's brought forward. It's carried if it's zero or
