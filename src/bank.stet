@@ -3,12 +3,12 @@
 import time { Date }
 import unicode
 import ./input { Mistake }
-import ./periods { OutOfCalendar }
+import ./periods { OutOfCalendar, month_end, month_number }
 
 // The bank is closed on these holidays, and on Saturdays and Sundays.
 pub data Calendar { holidays: Set<Date> }
 
-pub type Shift = earlier | later
+pub type Shift = earlier | later | later_within_month
 
 // Each line has one holiday.
 pub fn Calendar.parse(text: Str) -> Calendar {
@@ -120,7 +120,7 @@ pub fn Calendar.pay_day(self, agreed: Date, shift: Shift, closes: Date) -> Date 
   claim if succeeds and closes <= agreed { closes <= result }
 
   // It moves the agreed way if it can, and no further than it has to.
-  claim if shift == :earlier
+  claim if is_sent_back(self, agreed, shift)
       and any date: Date { closes <= date <= agreed and is_bank_day(self, date) } {
     succeeds and result <= agreed and every date: Date {
       if result < date <= agreed { not is_bank_day(self, date) }
@@ -139,7 +139,13 @@ pub fn Calendar.pay_day(self, agreed: Date, shift: Shift, closes: Date) -> Date 
     }
   }
 
-  if shift == :earlier and @last_open_day(closes, agreed) is some(date) { return date }
+  moves_back = match shift {
+    :earlier => true
+    :later => false
+    :later_within_month => @last_open_day(agreed, agreed.with_day(month_end)) is none
+  }
+
+  if moves_back and @last_open_day(closes, agreed) is some(date) { return date }
   @first_open_day(agreed) else fail OutOfCalendar {}
 }
 
@@ -203,16 +209,29 @@ pub spec fn is_shifted(
 ) -> Bool {
   is_bank_day(calendar, paid)
     and if paid < agreed {
-      shift == :earlier and closes <= paid and every date: Date {
+      is_sent_back(calendar, agreed, shift) and closes <= paid and every date: Date {
         if paid < date <= agreed { not is_bank_day(calendar, date) }
       }
     } else {
       paid == agreed or every date: Date {
-        if (agreed <= date or shift == :earlier and closes <= date) and date < paid {
+        if (agreed <= date or is_sent_back(calendar, agreed, shift) and closes <= date)
+            and date < paid {
           not is_bank_day(calendar, date)
         }
       }
     }
+}
+
+// Whether the direction of `shift` is backward, for a payment that's due on `agreed`.
+spec fn is_sent_back(calendar: Calendar, agreed: Date, shift: Shift) -> Bool {
+  shift == :earlier or shift == :later_within_month and not has_bank_day_left(calendar, agreed)
+}
+
+// Whether the month of `agreed` has a bank day, on that day or after it.
+spec fn has_bank_day_left(calendar: Calendar, agreed: Date) -> Bool {
+  any date: Date {
+    agreed <= date and month_number(date) == month_number(agreed) and is_bank_day(calendar, date)
+  }
 }
 
 spec fn is_listed_on(line: [u8], date: Date) -> Bool {

@@ -30,6 +30,37 @@ test "a payment can't move out of the calendar" {
   expect paid_on("0000-01-01", :earlier, closes: "0000-01-01") == "0000-01-03"
 }
 
+test "within the month, a payment moves later if its month has a bank day left, or else earlier" {
+  expect paid_on("2027-05-29", :later_within_month) == "2027-05-31"
+  expect paid_on("2027-07-31", :later_within_month) == "2027-07-30"
+  expect paid_on("2026-12-31", :later_within_month) == "2026-12-30"
+  expect paid_on("2027-01-01", :later_within_month) == "2027-01-04"
+}
+
+test "a payment leaves its month rather than be made before its closing" {
+  expect paid_on("2027-07-31", :later_within_month, closes: "2027-07-30") == "2027-07-30"
+  expect paid_on("2027-07-31", :later_within_month, closes: "2027-07-31") == "2027-08-02"
+  expect paid_on("2027-10-31", :later_within_month, closes: "2027-10-30") == "2027-11-01"
+}
+
+// The bank is closed from `from` through `through`.
+fn paid_within_month(agreed: Str, from: Str, through: Str) -> Text {
+  calendar = Calendar { holidays: Set.of(day(from).through(day(through))) }
+  "{calendar.pay_day(day(agreed), :later_within_month, day("2027-01-20"))}"
+}
+
+test "the same month of the next year isn't within the month" {
+  expect paid_within_month("2027-05-29", "2027-05-29", "2028-05-09") == "2027-05-28"
+}
+
+test "a payment moves back out of a month that has no bank day" {
+  expect paid_within_month("2027-05-10", "2027-05-01", "2027-05-31") == "2027-04-30"
+}
+
+test "a payment that stays within its month needs no day after the year 9999" {
+  expect paid_within_month("9999-12-31", "9999-12-31", "9999-12-31") == "9999-12-30"
+}
+
 test "a list of holidays may have names, comments and repeats, in any order" {
   text = "# Ours\n2027-01-01 New Year's Day\r\n\n2026-12-31\n2027-01-01,元日"
   expect Calendar.parse(text) == new_year()

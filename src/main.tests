@@ -3,6 +3,7 @@ import csv
 import time { Date }
 import server/scenarios { CommandResult, run_command, start_command, write_file }
 import ./samples { day }
+import ./steps { Step }
 
 const sample_codes: [u8] = embed "../sample/codes.csv"
 const sample_terms: [u8] = embed "../sample/terms.txt"
@@ -340,7 +341,7 @@ fn Trade.write(self) {
     """
       terms Drawn
         close on day 20, pay 1 month later {words}
-        on a bank holiday, pay {@shift.name}
+        {Step.on_holiday(@shift)}
         above 1,000 yen, hold back 40% for 2 months
         old code 201{digits}
         supplier Aoki

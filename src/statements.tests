@@ -115,8 +115,13 @@ fn model_pay_date(period: Period, extra_months: Int, shift: Shift, holidays: [Da
 
   open =
     period.closes.through(after(date, 250)).filter(d => d.weekday() < 6 and not holidays.has(d))
-  if shift == :earlier and open.last_where(d => d <= date) is some(found) { return found }
-  open.first_where(d => d >= date) else panic("the holidays end")
+  next = open.first_where(d => d >= date) else panic("the holidays end")
+  if shift == :later_within_month and (next.year, next.month) == (date.year, date.month) {
+    return next
+  }
+
+  if shift != :later and open.last_where(d => d <= date) is some(found) { return found }
+  next
 }
 
 test "statements match a model that walks the calendar" (

@@ -30,7 +30,7 @@ pub Step is Shown {
 
         "close {day_text(closing.day)}, pay {month} {day_text(closing.pay_day)}"
       }
-      :on_holiday(shift) => "on a bank holiday, pay {shift.name}"
+      :on_holiday(shift) => "on a bank holiday, pay {shift_text(shift)}"
       :split(split) => "above {split.above_yen.with_commas()} yen, hold back {split.percent}% for {months_text(split.extra_months)}"
       :wait(wait) =>
         "under {wait.under_yen.with_commas()} yen, wait up to {wait.closings.with_noun("closing")}"
@@ -45,6 +45,12 @@ fn day_text(day: DayOfMonth) -> Text {
 
 fn months_text(months: Int) -> Text {
   if months == 1 { "1 month" } else { "{months} months" }
+}
+
+table shift_text(shift: Shift) -> Str {
+  :earlier            => "earlier"
+  :later              => "later"
+  :later_within_month => "later within the month"
 }
 
 // The message for a line that begins like a step shows how the whole step is written.
@@ -69,6 +75,8 @@ pub fn Step.parse(line: Str) -> Step {
     ["close", ..] => :close(parse_closing(words[1..]))
     ["on", "a", "bank", "holiday", "pay", "earlier"] => :on_holiday(:earlier)
     ["on", "a", "bank", "holiday", "pay", "later"] => :on_holiday(:later)
+    ["on", "a", "bank", "holiday", "pay", "later", "within", "the", "month"] =>
+      :on_holiday(:later_within_month)
     ["above", yen, "yen", "hold", "back", percent, "for", months, "month" | "months"] =>
       :split(parse_split(yen, percent, months))
     ["under", yen, "yen", "wait", "up", "to", count, "closing" | "closings"] =>

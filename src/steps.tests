@@ -8,6 +8,8 @@ test "each step is read" {
   expect Step.parse("close on day 10, pay the same month on day 10")
     == :close(Closing { day: 10, months_later: 0, pay_day: 10 })
   expect Step.parse("on a bank holiday, pay later") == :on_holiday(:later)
+  expect Step.parse("on a bank holiday, pay later within the month")
+    == :on_holiday(:later_within_month)
   expect Step.parse("above 1,000,000 yen, hold back 40% for 2 months")
     == :split(Split { above_yen: 1_000_000, percent: 40, extra_months: 2 })
   expect Step.parse("under 10,000 yen, wait up to 12 {each("closing", "closings")}")
@@ -42,6 +44,8 @@ test "a wrong step says what's wrong" {
   expect mistake_in("close on day 20, pay the same month on day 19")
     == "this would pay before it closes"
   expect mistake_in("on a bank holiday, pay anyway")
+    == `expected a step like "on a bank holiday, pay earlier"`
+  expect mistake_in("on a bank holiday, pay {each("earlier within the month", "later within")}")
     == `expected a step like "on a bank holiday, pay earlier"`
   expect mistake_in("above 5 yen, hold back {each("0%", "100%", "40")} for 1 month")
     == "hold back from 1% to 99%"
