@@ -6,10 +6,12 @@ import os
 import random
 import re
 import subprocess
+import sys
 from datetime import date, timedelta
 from functools import cache
 
 SUPPLIERS, INVOICES = 2_000, 200_000
+ON_HOLIDAY = sys.argv[1] if len(sys.argv) > 1 else "earlier"  # Or later-within-month.
 DAY = timedelta(1)
 random.seed(1)
 dates = [date(2026, 1, 1) + DAY * n for n in range(3652)]  # Through 2035.
@@ -56,7 +58,9 @@ def pay_day(code, closed, extra_months=0):
     agreed = meant(closed, code[1] + extra_months, code[2])
     earlier = [agreed - DAY * n for n in range((agreed - closed).days + 1)]
     later = [agreed + DAY * n for n in range(30)]
-    return str(next(day for day in earlier + later if day.weekday() < 5 and day not in holidays))
+    within = [day for day in later if day.month == agreed.month]
+    choices = {"earlier": earlier + later, "later-within-month": within + earlier + later}[ON_HOLIDAY]
+    return str(next(day for day in choices if day.weekday() < 5 and day not in holidays))
 
 
 @cache
@@ -74,7 +78,7 @@ write("codes", ["supplier,code", *(f"{name},{c:02}{m}{p:02}" for name, (c, m, p)
 write("invoices", ["invoice,supplier,date,yen", *(f"{n},{s},{d},{y}" for n, (s, d, y) in invoices.items())])
 split = "  above 1,000,000 yen, hold back 35% for 2 months\n"
 wait = "  under 300,000 yen, wait up to 3 closings\n"
-terms = run("rewrite", "codes").replace("  old code", split + wait + "  old code")
+terms = run("rewrite", "codes", "--on-holiday", ON_HOLIDAY).replace("  old code", split + wait + "  old code")
 write("terms", [terms])
 suppliers = re.findall(r"supplier (.*)", terms)
 
