@@ -133,6 +133,14 @@ pub fn Calendar.pay_day(self, agreed: Date, shift: Shift, closes: Date) -> Date 
 
   claim if succeeds { is_shifted(self, agreed, shift, closes, result) }
 
+  // A supplier who's to be paid within the month is kept waiting past it only if the bank never
+  // opens between the closing and the end of that month.
+  claim if shift == :later_within_month and closes <= agreed and any date: Date {
+    closes <= date and month_number(date) <= month_number(agreed) and is_bank_day(self, date)
+  } {
+    succeeds and month_number(result) <= month_number(agreed)
+  }
+
   claim if fails {
     every date: Date {
       if agreed <= date { not is_bank_day(self, date) }
@@ -147,6 +155,16 @@ pub fn Calendar.pay_day(self, agreed: Date, shift: Shift, closes: Date) -> Date 
 
   if moves_back and @last_open_day(closes, agreed) is some(date) { return date }
   @first_open_day(agreed) else fail OutOfCalendar {}
+}
+
+// While its month has a bank day left, a payment is made just when `pay later` would make it.
+pub proof fn within_month_is_later(calendar: Calendar, agreed: Date, closes: Date, open: Date) {
+  require is_bank_day(calendar, open)
+  require open.year == agreed.year, open.month == agreed.month, open.day >= agreed.day
+
+  claim calendar.pay_day(agreed, :later_within_month, closes) returns paid
+    and calendar.pay_day(agreed, :later, closes) returns later
+    and paid == later
 }
 
 fn Calendar.last_open_day(self, from: Date, through: Date) -> Date? {
