@@ -16,7 +16,7 @@ duedates.foreign beside the program.
 
 | Command | What it prints |
 |-|-|
-| `rewrite` | The old codes as declared terms, ready for you to add what the digits couldn't say. They pay earlier on a holiday, unless you give `--on-holiday later`. |
+| `rewrite` | The old codes as declared terms, ready for you to add what the digits couldn't say. They pay earlier on a holiday, unless you give `--on-holiday later` or `--on-holiday later-within-month`. |
 | `compare` | Where the old routine and the terms differ, over every invoice date of those years, by terms and cause. It shows three runs of dates for each cause, or every one with `--all`. |
 | `audit` | Those of your invoices that the old routine pays wrongly, by terms and cause, as CSV. A carried invoice has the days of the total that settles it, or none if nothing does. |
 | `schedule` | The payments to make under the terms, in date order, as CSV. Each lists all the invoices that it settles, oldest first. |
@@ -47,7 +47,7 @@ has sets of terms like this:
       supplier Endo Foods
       supplier 千葉製紙
 
-Each set needs at least one `close` step, and one holiday step, which says `earlier` or `later`.
+Each set needs at least one `close` step, and exactly one holiday step (see Bank holidays).
 An invoice goes to the first closing on or after its date, and each supplier has its own totals.
 
 - **Holidays:** a date such as 2027-01-01 on each line, which a name may follow. The name can't
@@ -68,6 +68,21 @@ warns on standard error. The report and the exit code stay the same. A holiday t
 a list isn't noticed.
 
     duedates: warning: the listed holidays end on 2027-03-22, so only weekends count after that
+
+## Bank holidays
+A payment that's due on a bank day stays there. The holiday step says where it goes from a listed
+holiday or a weekend:
+
+| `on a bank holiday,` | It's paid on | Saturday 2027-05-29 | Saturday 2027-07-31 |
+|-|-|-|-|
+| `pay earlier` | the last bank day before | May 28 | July 30 |
+| `pay later` | the next bank day | May 31 | August 2 |
+| `pay later within the month` | the next bank day if that's in the same month and year, or else the last one before | May 31 | July 30 |
+
+Each part of a split moves by itself, by its own agreed month, and a carried total moves like any
+other. Nothing moves back past its closing: it goes to the next bank day instead, even if that's in
+the next month. So a total that both closes and is due on 2027-07-31 is paid on August 2 under all
+three steps.
 
 ## Carrying forward
 A period's total is its own invoices plus what's brought forward from the supplier's previous
@@ -106,6 +121,9 @@ These hold for any input that isn't refused.
   later.
 - A payment moves to the nearest bank day in the direction that its terms name, or later if earlier
   would be before the closing. None falls on a listed holiday or a weekend, or before its closing.
+- Under `pay later within the month`, a payment that has a bank day left in its agreed month is made
+  just when `pay later` would make it, and for any other the direction is earlier. It's made after
+  that month only if there's no bank day from its closing to the month's end.
 - No payment is zero or negative. A paid total's parts add up to it, in whole yen. Only a total
   above the threshold is split, and the second part is the agreed share, rounded down.
 
