@@ -1,0 +1,43 @@
+# Reviews
+
+## 2027-01-09, at 0843377
+**No bug found.** All of this was tried on the built program:
+- 1,200 random sets of files, against a new model that walks the calendar. They mixed the three
+  holiday steps, closings that meet in February, splits, waits, credits, and bank closures of 40
+  days. All four reports and their warnings agreed. Of the causes, the model checked only "carried
+  forward", and the code for the others was read.
+- Odd files: byte-order marks, CR LF, Shift JIS, stray quotes, short and long rows, repeated
+  columns, files that are empty, cut short or doubled, and `rewrite` piped into `audit`.
+- Extremes: 64-bit amounts, the years 0 and 9999, huge counts of months, and a full disk for the
+  output. None panicked.
+- A million invoices, in one period or over 200,000 suppliers, and `compare` over 9,999 years or
+  every code that `rewrite` accepts. No run took more than 7 s or 1.4 GB.
+
+### Gaps for the owner to decide
+README.md or NOTES.md names each of these or its like, but each could hurt a user, and none gives a
+warning. The terms are `close on day 20, pay 1 month later at month end` unless others are given.
+
+1. **`pay later within the month` can leave the month.** This is NOTES.md's open question. Under
+   `close at month end, pay the same month at month end`, an invoice of 2027-07-10 is paid on August
+   2, and one of 2027-12-10 on 2028-01-04. The ticket's words give July 30 and December 30, which are
+   before the closing. It happens in five months of 2027. Should it at least warn?
+2. **An invoice is paid twice if its dash differs.** A-1 and Ａ－１ are refused as a repeat. But save
+   that file in Shift JIS and convert it with `iconv -f SHIFT_JIS -t UTF-8`, and the second becomes
+   Ａ−１ (U+2212), which looks the same. Two rows of 1,000 yen then pay 2,000. A‐1 (U+2010) and A–1
+   (U+2013) count as new invoices too. NOTES.md names only Aー1 as different.
+3. **A period that's spread over two files isn't split.** With `above 1,000,000 yen, hold back 40%
+   for 2 months`, invoices of 800,000 yen on 2027-01-25 and 2027-02-05 pay 960,000 on March 31 and
+   640,000 on May 31. Run as a January file and a February file, they pay all 1,600,000 on March 31.
+   README.md says that a run knows only its own file, but mentions only credits.
+4. **`audit` looks clean if the `old code` line is forgotten.** An invoice of 2027-01-08 is listed
+   with `old code 20130`. Without that line, `audit` prints only its header, where `compare` says
+   that there's no code to compare with.
+5. **Two slips together can get past the checks on CSV rows.** With the header
+   `supplier,invoice,date,yen,note`:
+   - `Aoki,A-1,2027-01-08,820,000`, with no quotes and no note, pays 820 yen.
+   - `Aoki,A-1,2027-01-08,1000,"`, a bare carriage return, and `Aoki,A-2,2027-01-09,2000,"` pay
+     1,000 yen, and A-2 is lost. The ditto marks alone are refused, and so is the carriage return.
+
+The owner has accepted these before, and they still happen: a file cut short in its last amount pays
+820 for 820000, 012 and 12 are both paid, the code 2013 closes on the 2nd, and a holiday that's
+missing inside the list, or given only in words (`2027-02-25 to Friday`), gets a payment.
