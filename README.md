@@ -122,37 +122,33 @@ These hold for any input that isn't refused.
 - A payment moves to the nearest bank day in the direction that its terms name, or later if earlier
   would be before the closing. None falls on a listed holiday or a weekend, or before its closing.
 - Under `pay later within the month`, a payment that has a bank day left in its agreed month is made
-  just when `pay later` would make it, and for any other the direction is earlier. It's made after
-  that month only if there's no bank day from its closing to the month's end.
+  just when `pay later` would make it. Any other moves as under `pay earlier`. So a payment is made
+  after its agreed month only if there's no bank day from its closing to that month's end.
 - No payment is zero or negative. A paid total's parts add up to it, in whole yen. Only a total
   above the threshold is split, and the second part is the agreed share, rounded down.
 
 **Reporting**
 - `schedule` has one row for each of those payments and no other, in date order, with its day,
-  agreed day, supplier and yen. The rows, less the unused credits, add up to the invoices. It has a
-  credit warning for just those suppliers whose last total is negative.
+  agreed day, supplier and yen. The rows, less the unused credits, add up to the invoices.
+- `schedule` has one credit warning for each supplier whose last total is negative, and no other.
+  The amount and the name in that warning are only tested.
 - `ledger` has one row for each closing that has invoices or pays, with its supplier, date, amounts
   and pay days. In each row, brought forward plus billed equals paid plus carried forward, and the
-  supplier's next row brings that forward. `paid` is the sum of that closing's payments, which are
-  the ones that `schedule` lists.
-- `audit` lists an invoice, once, exactly when its supplier has an old code, and nothing settles it,
-  or the total that does is split, or isn't paid on the old routine's day. The row has its terms,
-  supplier, number, date and yen, and the days that `schedule` has for that total.
-- None of the three shows a payment under the declared terms on a listed holiday or a weekend, in
-  `pay_on`, `new_day` or `second_part`.
-- Comparing a set of terms on some dates finds, for each date, the routine's answer and the day that
-  the terms name, and marks a difference exactly when they aren't the same day.
-- Every date in a run that `compare` prints has that run's old day and new day, which come from
-  the code and the terms that the run is listed under.
-- `schedule`, `ledger` and `audit` note the day that each payment they work out is due on, and the
-  day that it's moved to. `compare` does so for every date that it compares, whether or not it
-  differs.
-- A report has a holiday warning exactly when a noted day is before the first listed holiday, after
-  the last, or in a year with none.
+  supplier's next row brings that forward. `paid` is what `schedule` pays for that closing.
+- `audit` leaves out suppliers with no old code. It lists any other invoice, once, exactly when it's
+  never paid, or is paid in two parts, or isn't paid on the old routine's day. The row has its terms,
+  supplier, number, date and yen, and the days on which `schedule` pays it.
+- None of the three shows a listed holiday or a weekend in `pay_on`, `new_day` or `second_part`.
+- For each invoice date, `compare` takes the old routine's day and the day that the terms name, and
+  finds a difference exactly when they aren't the same. Every date in a run that it prints has that
+  run's old day and new day.
+- There's a holiday warning if a payment is due on, or moved to, a day before the first listed
+  holiday, after the last, or in a year with none. That includes the invoices that `audit` checks
+  and the dates that `compare` checks, even if they don't differ. `compare` leaves out second parts.
 
 The proofs of `schedule`, `ledger` and `audit` end at the CSV text, and rely on the claims of Stet's
-csv library. Both the code and the claims use Stet's unicode library to trim text and to match
-names.
+csv library. Those of `compare` end before its text is written. Both the code and the claims use
+Stet's unicode library to trim text and to match names.
 
 ## What's checked at run time
 - That no supplier is under two sets of terms. The terms file is refused if one is, and that's
@@ -163,16 +159,18 @@ names.
 - Reading the terms file and the codes, and rewriting codes. The proofs start from the terms as
   they were read.
 - Refusing a repeated invoice number, a line break such as a bare carriage return, and stray quote
-  marks that would join rows. The proofs start from the rows as CSV defines them.
+  marks that would join rows. The proofs start from the rows as CSV defines them. A bare carriage
+  return between two stray quote marks isn't noticed, and the row after it is lost.
 - Refusing a holiday's name with a ~, or a number that isn't a whole date. Days that a name gives
   only in words aren't noticed.
 - That good input isn't refused.
 - main, which opens the files, passes them on, and prints the report and the warnings.
-- The words of the warnings, their order, and that no other days are noted for them.
-- The other columns of `schedule`, `ledger` and `audit`, such as `schedule`'s `closes` and the lists
-  of invoices, the order of `audit`'s rows, and which cause a difference is given.
-- That `compare` prints each set of terms, and has a run for each date that differs and no other.
-- Turning the runs of `compare` into text, and its lines about the split and the wait.
+- What the warnings say, their order, and that there's no needless holiday warning.
+- The column headings of `schedule`, `ledger` and `audit`, and the columns that aren't named above,
+  such as `audit`'s `old_day`, `schedule`'s `closes` and the lists of invoices.
+- The order of `audit`'s rows, and which cause a difference is given.
+- The text of `compare`: its headings, counts and dates, its lines about the split and the wait, and
+  that it has each set of terms, and a run for each date that differs and no other.
 - Marking names and invoice numbers so that a spreadsheet keeps them. No test opens a spreadsheet.
 - The C routine, and turning dates into its numbers and back. It runs in a sandbox, with no files
   and no network.
