@@ -1,11 +1,7 @@
 # Notes
 
 ## Open questions
-- May `pay later within the month` leave the month when it can't move back? Terms that close and pay
-  at the same month end close on Saturday 2027-07-31, and the ticket's words would pay them on Friday
-  the 30th, before the total is known. Rule 5 outranks that, so they're paid on Monday, August 2,
-  with no warning. This happens only if there's no bank day from the closing to the end of the
-  agreed month.
+None.
 
 ## Rules that must always hold
 1. Every invoice belongs to exactly one closing period.
@@ -40,6 +36,8 @@
 - In a month that's too short for it, a closing day or a pay day is the month's last day. If two
   closings then meet, they make one period, which is paid by the earlier one's step.
 - A closing never moves, even if it falls on a holiday.
+- With no bank day from the closing to the end of the agreed month, `pay later within the month`
+  pays on the next bank day, with no warning.
 - If the bank is closed for the whole agreed month, `pay later within the month` moves a payment back
   into an earlier month, though never past its closing.
 - An old code's 30 is always rewritten as the month end. Terms or a code that would pay before
