@@ -1181,3 +1181,37 @@ test "a payment that stays in December needs no holidays for the next year" with
     expect result.exit_code == 0 and result.stderr == ""
   })
 }
+
+fn given_twice(option: Str) -> CommandResult {
+  CommandResult { exit_code: 2, stderr: "duedates: {option} was given twice (see --help)\n" }
+}
+
+test "a second list of holidays can't hide the first" with scenarios {
+  with_samples(() => {
+    write_file("year-end", "2027-01-02\n2027-01-03\n2027-12-31\n")
+    command = each(schedule_command, ledger_command, audit_command, compare_command)
+    expect run_command("{command} --holidays year-end") == given_twice("--holidays")
+  })
+}
+
+test "no option takes a value twice, even the same one" with scenarios {
+  with_samples(() => {
+    (command, option, value) = each(
+      (schedule_command, "--holidays", "holidays"),
+      (ledger_command, "--holidays", "holidays"),
+      (audit_command, "--holidays", "holidays"),
+      (compare_command, "--holidays", "holidays"),
+      (compare_command, "--from", "2027"),
+      (compare_command, "--to", "2027"),
+      ("rewrite codes --on-holiday later", "--on-holiday", "later"),
+    )
+
+    expect run_command("{command} {option}{each(" ", "=")}{value}") == given_twice(option)
+  })
+}
+
+test "a flag may be repeated" with scenarios {
+  with_samples(() => {
+    expect run_command("{compare_command} --all --all") == run_command("{compare_command} --all")
+  })
+}
