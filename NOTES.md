@@ -26,6 +26,7 @@ None.
 15. Under `pay later within the month`, a payment that has a bank day left in its agreed month is made
     just when `pay later` would make it.
 16. Under that step, a payment is made after its agreed month only if rule 5 leaves no other day.
+17. No list of holidays that the command line names is ignored: it's used, or the command is refused.
 
 ## Other rules
 - The old routine is the one in legacy/, which was written from SPEC.md and has no fault that it

@@ -31,7 +31,8 @@ A part of that comparison:
         2026-03-31                old 2026-05-25  new 2026-04-27 (moved from 2026-04-25)
 
 It exits with 0 even if it finds differences, with 1 for a mistake in a file, and with 2 for a
-wrong command line.
+wrong command line. That includes an option that takes a value and is given twice, even with the same
+value. So if you have several lists of holidays, join them into one file.
 
 ## The files
 All are UTF-8, with lines that end in LF or CR LF, and sample/ has one of each. A **terms** file
@@ -164,7 +165,8 @@ Stet's unicode library to trim text and to match names.
 - Refusing a holiday's name with a ~, or a number that isn't a whole date. Days that a name gives
   only in words aren't noticed.
 - That good input isn't refused.
-- main, which opens the files, passes them on, and prints the report and the warnings.
+- main, which reads the command line and refuses a repeated option, opens the files, passes them on,
+  and prints the report and the warnings.
 - What the warnings say, their order, and that there's no needless holiday warning.
 - The column headings of `schedule`, `ledger` and `audit`, and the columns that aren't named above,
   such as `audit`'s `old_day`, `schedule`'s `closes` and the lists of invoices.

@@ -111,7 +111,8 @@ fn run(command: Command) -> Text {
 }
 
 fn main() -> u8 {
-  command = cli.read<Command>("duedates") catch e { return cli.report(e) }
+  // Otherwise an option's last value would win, and an earlier list of holidays would be ignored.
+  command = cli.read<Command>("duedates", reject_repeats: true) catch e { return cli.report(e) }
   output = run(command) catch refused {
     return io.report(1, "duedates: {system.unquoted_line(refused.message)}")
   }
