@@ -68,6 +68,7 @@ table Letter | usual: Str | other_case: Str | other_width: Str {
   hyphen     | "-"        | "-"             | "－"
   ka         | "カ"       | "カ"            | "ｶ"
   ga         | "ガ"       | "ガ"            | "ｶﾞ"
+  long_vowel | "ー"       | "ー"            | "ｰ"
   kanji      | "葛"       | "葛"            | "葛"
 }
 
@@ -79,11 +80,19 @@ table Unseen         | typed: Str {
   variation_selector | "\u{e0100}"
 }
 
+const dashes: List<Char> = [
+  '-', '\u{fe63}', '\u{ff0d}',  // The hyphen, and its small and wide forms.
+  '\u{2010}', '\u{2011}', '\u{2012}', '\u{2013}', '\u{2014}', '\u{2015}', '\u{2212}',
+  '\u{207b}', '\u{208b}', '\u{fe31}', '\u{fe32}', '\u{fe58}',  // Raised, lowered, upright, small.
+]
+
+type DashIndex = Int where 0 <= it < dashes.size
 type Style = usual | other_case | other_width
-data Keystroke { letter: Letter, style: Style, then: Unseen }
+data Keystroke { letter: Letter, style: Style, dash: DashIndex, then: Unseen }
 
 fn Keystroke.typed(self) -> Text {
   letter = match @style {
+    :usual if @letter == :hyphen => "{dashes[@dash]}"
     :usual => @letter.usual
     :other_case => @letter.other_case
     :other_width => @letter.other_width
@@ -107,4 +116,16 @@ test "a name is a repeat exactly when it reads the same, however it was typed" (
   letters = keystrokes.map(key => key.letter)
   expect is_repeat(letters.map(letter => letter.usual).join(""), typed)
   expect is_repeat(others.map(letter => letter.usual).join(""), typed) == (others == letters)
+}
+
+test "of all characters, just the listed dashes count as a hyphen" {
+  hyphenated = as_read("A-1")
+  var found = List<Char>()
+  for code in 0..=0x10ffff {
+    char = Char.of(u32(code)) else continue
+    if as_read("A{char}1") == hyphenated { found.push(char) }
+  }
+
+  expect found == dashes.sorted()
+  expect not is_repeat("A-1", "A1")
 }
