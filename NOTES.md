@@ -27,6 +27,7 @@ None.
     just when `pay later` would make it.
 16. Under that step, a payment is made after its agreed month only if rule 5 leaves no other day.
 17. No list of holidays that the command line names is ignored: it's used, or the command is refused.
+18. No invoice is paid twice because its number has another of the dashes that README.md lists.
 
 ## Other rules
 - The old routine is the one in legacy/, which was written from SPEC.md and has no fault that it
@@ -67,7 +68,7 @@ None.
   under one set of terms, and may use an invoice number only once in a file.
 - A name or a number is also a repeat if it differs only in width or form, as Ａ－１ does from A-1
   and ① from 1, or by invisible characters. An invoice still has to spell its supplier as the terms
-  do, apart from case. A-1 and Aー1 are different.
+  do, apart from case.
 - A line with a bare carriage return or another line break inside it is refused in the holidays
   and the terms, even if it's a comment. So is such a header in a CSV file.
 - A quoted CSV cell may have several lines, unless its first and last lines have enough commas to

@@ -62,6 +62,11 @@ An invoice goes to the first closing on or after its date, and each supplier has
   payment and the pay day, with 30 for a month end, as in 20 1 30 without the spaces. A code of four
   digits is taken to have lost its leading zero, so 2013 closes on the 2nd.
 
+A supplier's invoice number is refused if it's repeated, and so is a name in the terms or the codes.
+For that, the dashes U+2010 to U+2015 and U+2212, in any width or form, count as a plain hyphen, so
+Ａ−１ repeats A-1. That's the whole list: A-1, A1 and Aー1 are three invoices. Reports show a number as
+it was written, and an invoice has to spell its supplier as the terms do.
+
 A list of holidays covers only the days from its earliest date through its latest, in whatever order
 its lines come, so listing January 1 and December 31 covers a whole year. If a payment is due on, or
 moved to, a day outside the list or in a year with no holiday, every command but `rewrite`
@@ -159,9 +164,10 @@ Stet's unicode library to trim text and to match names.
 ## What's only tested
 - Reading the terms file and the codes, and rewriting codes. The proofs start from the terms as
   they were read.
-- Refusing a repeated invoice number, a line break such as a bare carriage return, and stray quote
-  marks that would join rows. The proofs start from the rows as CSV defines them. A bare carriage
-  return between two stray quote marks isn't noticed, and the row after it is lost.
+- Refusing a repeated name or invoice number, whichever dashes it has.
+- Refusing a line break such as a bare carriage return, and stray quote marks that would join rows.
+  The proofs start from the rows as CSV defines them. A bare carriage return between two stray quote
+  marks isn't noticed, and the row after it is lost.
 - Refusing a holiday's name with a ~, or a number that isn't a whole date. Days that a name gives
   only in words aren't noticed.
 - That good input isn't refused.

@@ -145,7 +145,7 @@ pub fn note_once(edit lines: Map<Text, Int>, given: Str, line: Int) {
   }
 }
 
-// What a reader sees in a name, whatever its case, its width and the invisible characters in it.
+// How a name reads, whatever its case, its width, its dashes and any invisible characters.
 // It starts from the key that finds a supplier's account, so names that share that key are repeats.
 fn as_read(given: Str) -> Text {
   key = unicode.name_key(given)
@@ -156,7 +156,13 @@ fn as_read(given: Str) -> Text {
     if not unicode.is_default_ignorable(char) { visible.push_char(char) }
   }
 
-  unicode.name_key(unicode.nfkc(visible))
+  // The dashes come after NFKC, which turns their other widths and forms into these.
+  var plain = ""
+  for char in unicode.nfkc(visible).chars {
+    plain.push_char(if char is '\u{2010}'..='\u{2015}' | '\u{2212}' { '-' } else { char })
+  }
+
+  unicode.name_key(plain)
 }
 
 // Reads whole yen, such as -500 or 1,200,000. Commas have to be in the right places, since
