@@ -9,13 +9,15 @@ table Note  | typed: Str         | is_whole: Bool {
   closing   | `3"`               | false
 }
 
-table Ending | typed: Str | is_allowed: Bool {
-  lf         | "\n"       | true
-  crlf       | "\r\n"     | true
-  cr         | "\r"       | false
-  form_feed  | "\u{c}"    | false
-  next_line  | "\u{85}"   | false
-  separator  | "\u{2028}" | false
+table Ending   | typed: Str | is_allowed: Bool {
+  lf           | "\n"       | true
+  crlf         | "\r\n"     | true
+  cr           | "\r"       | false
+  vertical_tab | "\u{b}"    | false
+  form_feed    | "\u{c}"    | false
+  next_line    | "\u{85}"   | false
+  separator    | "\u{2028}" | false
+  paragraph    | "\u{2029}" | false
 }
 
 type Position = Int where 0 <= it <= 2
@@ -49,6 +51,60 @@ test "every row that was typed is read, or else the file is malformed and refuse
   } else {
     expect not ending.is_allowed or notes.any(note => not note.is_whole)
   }
+}
+
+// Unlike CR and LF, these may be in a cell that has no quote marks.
+type RareBreak = Ending where it is not :lf | :crlf | :cr
+
+fn refused_line(text: Str) -> Int? {
+  each_row(text, ["id"], (_, _, _) => {}) catch bad { return bad.line }
+  none
+}
+
+test "rows between two stray quote marks are refused, whichever way each of them ends" (
+  endings: List<Ending>,
+  last_ending: Ending,
+  note_at: Position,
+) {
+  opener = each(Note.ditto, Note.opening)
+  closer = each(Note.ditto, Note.closing)
+  var text = "{typed_row("id", "note", note_at)}\n{typed_row("first", opener.typed, note_at)}"
+  for ending in endings {
+    text.add("{ending.typed}{typed_row("between", "", note_at)}")
+  }
+
+  text.add("{last_ending.typed}{typed_row("last", closer.typed, note_at)}\n")
+
+  expect refused_line(text) == 2
+}
+
+test "a line break in one of their cells doesn't hide such rows" (
+  inside: RareBreak,
+  note_at: Position,
+) {
+  ending = each(Ending.lf, Ending.crlf, Ending.cr)
+  id = "two{inside.typed}lines"
+  first = typed_row(id, each(Note.ditto, Note.opening).typed, note_at)
+  last = typed_row(id, each(Note.ditto, Note.closing).typed, note_at)
+
+  expect refused_line("{typed_row("id", "note", note_at)}\n{first}{ending.typed}{last}\n") == 2
+}
+
+// Its middle lines have too many commas for a row, so it can't be read as one of the files above.
+test "a real note is accepted, whichever way each of its lines ends" (
+  endings: List<Ending>,
+  last_ending: Ending,
+  note_at: Position,
+) {
+  middle = endings.map(ending => "{ending.typed}bolts, nuts, pins, washers").join("")
+  note = "\"Parts:{middle}{last_ending.typed}Thanks\""
+  rows = [
+    typed_row("id", "note", note_at),
+    typed_row("1", note, note_at),
+    typed_row("2", "", note_at),
+  ]
+
+  expect ids_in(rows.join("\n")) == ["1", "2"]
 }
 
 test "a heading or a note may have several lines, unless they could be rows" {
