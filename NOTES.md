@@ -28,6 +28,7 @@ None.
 16. Under that step, a payment is made after its agreed month only if rule 5 leaves no other day.
 17. No list of holidays that the command line names is ignored: it's used, or the command is refused.
 18. No invoice is paid twice because its number has another of the dashes that README.md lists.
+19. No row is lost for the kind of its line break.
 
 ## Other rules
 - The old routine is the one in legacy/, which was written from SPEC.md and has no fault that it
@@ -72,7 +73,11 @@ None.
 - A line with a bare carriage return or another line break inside it is refused in the holidays
   and the terms, even if it's a comment. So is such a header in a CSV file.
 - A quoted CSV cell may have several lines, unless its first and last lines have enough commas to
-  be the end of one row and the start of another. Two stray quote marks look just like that.
+  be the end of one row and the start of another. Two stray quote marks look just like that. Its
+  lines may end in LF, CR, CR LF, a vertical tab, a form feed, U+0085, U+2028 or U+2029. The last five
+  may also be inside a row, so the cell is refused too if its first and last lines by CR and LF alone
+  have exactly those commas.
+- That refusal names the line where the cell starts. Line numbers count only LF and CR LF.
 - A repeated invoice, an unknown supplier or any other mistake stops the command before it prints.
   So does a closing or a payment after the year 9999, or a total that doesn't fit in 64 bits with
   what's brought forward. A period's own invoices needn't fit.

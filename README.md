@@ -166,8 +166,7 @@ Stet's unicode library to trim text and to match names.
   they were read.
 - Refusing a repeated name or invoice number, whichever dashes it has.
 - Refusing a line break such as a bare carriage return, and stray quote marks that would join rows.
-  The proofs start from the rows as CSV defines them. A bare carriage return between two stray quote
-  marks isn't noticed, and the row after it is lost.
+  The proofs start from the rows as CSV defines them.
 - Refusing a holiday's name with a ~, or a number that isn't a whole date. Days that a name gives
   only in words aren't noticed.
 - That good input isn't refused.

@@ -16,7 +16,7 @@ pub fn each_line(text: Str, handle: fn(Int, Str) fails Mistake) {
 
     // An editor may show this as several lines, and all but the first would be lost in a comment
     // or a name.
-    if trimmed.chars.any(is_line_break) { fail odd_line_break(index + 1) }
+    if trimmed.chars.any(is_odd_line_break) { fail odd_line_break(index + 1) }
 
     if trimmed.is_empty() or trimmed.starts_with("#") { continue }
     handle(index + 1, trimmed) catch mistake {
@@ -25,7 +25,7 @@ pub fn each_line(text: Str, handle: fn(Int, Str) fails Mistake) {
   }
 }
 
-fn is_line_break(char: Char) -> Bool {
+fn is_odd_line_break(char: Char) -> Bool {
   char is '\r' | '\u{b}' | '\u{c}' | '\u{85}' | '\u{2028}' | '\u{2029}'
 }
 
@@ -75,7 +75,7 @@ pub fn each_row(text: Str, columns: [Str], handle: fn(Int, Int, [Str]) fails Mis
 // A file whose lines all end in an odd line break would be read as one long header. A quoted
 // heading may have CR LF in it.
 fn check_header(names: [Text]) {
-  if names.any(heading => heading.replace("\r\n", "\n").chars.any(is_line_break)) {
+  if names.any(heading => heading.replace("\r\n", "\n").chars.any(is_odd_line_break)) {
     fail odd_line_break(1)
   }
 
@@ -85,17 +85,35 @@ fn check_header(names: [Text]) {
 // Two stray quote marks in a column, such as ditto marks, make one cell of all that's between them.
 // Unlike a note of several lines, it starts with the rest of its row, and ends with the start of
 // another.
-fn check_quotes(row: [Text], line: Int) {
+fn check_quotes(row: [Text], row_line: Int) {
+  var line = row_line
   for at, written in row {
-    (first_line, some(rest)) = written.cut('\n') else continue
-    last_line = rest.cut_last('\n').1 else rest
-    if first_line.count(",") >= row.size - 1 - at and last_line.count(",") >= at {
+    if runs_into_row(written, at, row.size - 1 - at) {
       fail BadLine {
         line,
         message: "a quoted cell runs on into what looks like another row, which would be lost",
       }
     }
+
+    line += written.count("\n")
   }
+}
+
+fn runs_into_row(written: Str, cells_before: Int, cells_after: Int) -> Bool {
+  (first, last) =
+    commas_at_ends(written, char => char == '\n' or is_odd_line_break(char)) else return false
+
+  // A break other than CR or LF needs no quote marks, so it may also be inside one of those rows.
+  first >= cells_after and last >= cells_before
+    or commas_at_ends(written, char => char is '\r' | '\n') == (cells_after, cells_before)
+}
+
+// Counts the commas on a cell's first and last lines, or returns none if it has only one line.
+fn commas_at_ends(written: Str, is_break: fn(Char) -> Bool) -> (Int, Int)? {
+  (first_line, rest) = unicode.split_prefix_where(written, char => not is_break(char))
+  if rest.is_empty() { return none }
+  (_, last_line) = unicode.split_suffix_where(rest, char => not is_break(char))
+  (first_line.count(","), last_line.count(","))
 }
 
 pub type Record = List<List<u8>>
