@@ -562,6 +562,56 @@ const uncoded_terms = """
 
   """
 
+fn uncoded_warning(terms: Str) -> Text {
+  "duedates: warning: {terms} has no old code, so its invoices aren't audited\n"
+}
+
+test "audit doesn't look clean if an old code is forgotten" with scenarios {
+  with_samples(() => {
+    write_file("holidays", golden_week)
+    write_file(
+      "terms",
+      """
+        terms Twentieth
+          close on day 20, pay 1 month later at month end
+          on a bank holiday, pay earlier
+          supplier Aoki
+
+        terms Coded
+          close on day 20, pay 1 month later at month end
+          on a bank holiday, pay earlier
+          old code 20130
+          supplier Doi
+        """,
+    )
+
+    write_invoices("Aoki,A-1,2027-01-08,1000\nDoi,D-1,2027-01-08,2000")
+    row =
+      "Coded,due on a day that February doesn't have,Doi,D-1,2027-01-08,2000,2027-02-30,2027-02-26,"
+    expect run_command(audit_command)
+      == CommandResult { stdout: "{audit_header}\n{row}\n", stderr: uncoded_warning("Twentieth") }
+  })
+}
+
+test "only audit warns of terms with no old code, once each, in order and after the holidays"
+    with scenarios {
+  with_samples(() => {
+    terms = sample_terms.utf8_lossy().replace("old code 20", "# ").replace("old code 30120", "")
+    write_file("terms", "{uncoded_terms}{terms}")  // The set named New has no invoices.
+    write_invoices("""
+      Endo Foods,1,2027-01-04,0
+      Doi Textiles,1,2031-01-10,5
+      千葉製紙,1,2027-03-04,5
+      Aoki Steel,1,2027-01-04,5
+      """)
+
+    expect run_command(audit_command).stderr
+      == warning("2031") + uncoded_warning("Twentieth") + uncoded_warning("Twice a month")
+    expect run_command(each(schedule_command, ledger_command)).stderr == warning("2031")
+    expect run_command(compare_command).stderr == ""
+  })
+}
+
 test "terms with no old code don't hide the ones after them" with scenarios {
   with_samples(() => {
     audited = run_command(audit_command).stdout
