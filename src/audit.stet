@@ -40,6 +40,26 @@ pub fn audit(accounts: [Account], calendar: Calendar) -> Report {
       and result == report
   }
 
+  // An invoice that isn't audited has a warning that names its terms.
+  claim if succeeds {
+    every account in accounts {
+      if is_left_out(account) {
+        result.other_warnings.has(uncoded_warning(account.terms.name))
+      }
+    }
+  }
+
+  // No warning is needless, or comes twice.
+  claim if succeeds {
+    every warning in result.other_warnings {
+      any account in accounts {
+        is_left_out(account) and warning == uncoded_warning(account.terms.name)
+      }
+    }
+  }
+
+  claim if succeeds { result.other_warnings.all_distinct(warning => warning) }
+
   // No row shows a payment under the terms on a listed holiday, for either part.
   claim before Report.add_csv(_, _, _, rows) {
     every cells in rows { shows_bank_days(calendar, cells) }
@@ -55,6 +75,10 @@ pub fn audit(accounts: [Account], calendar: Calendar) -> Report {
   }
 
   report_on(audited)
+}
+
+fn uncoded_warning(terms_name: Str) -> Text {
+  "{terms_name} has no old code, so its invoices aren't audited"
 }
 
 // Returns a list for each account.
@@ -289,6 +313,10 @@ fn Entry.cells(self) -> List<Text> {
     day_cell(@new_day),
     day_cell(@second_part),
   ]
+}
+
+spec fn is_left_out(account: Account) -> Bool {
+  account.terms.old_code is none and account.invoices.size > 0
 }
 
 spec fn is_statement_of(account: Account, calendar: Calendar, statement: Statement) -> Bool {
