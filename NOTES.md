@@ -29,6 +29,7 @@ None.
 17. No list of holidays that the command line names is ignored: it's used, or the command is refused.
 18. No invoice is paid twice because its number has another of the dashes that README.md lists.
 19. No row is lost for the kind of its line break.
+20. In `audit`, each invoice in the file is audited, or a warning names its terms.
 
 ## Other rules
 - The old routine is the one in legacy/, which was written from SPEC.md and has no fault that it
@@ -64,7 +65,8 @@ None.
   other cause of a wrong day, and an invoice that nothing settles is always listed.
 - `compare` has no amounts, so it compares the first part's day, and only mentions the split and the
   wait. `audit` also lists invoices whose day is right but whose total is now split.
-- Terms with no old code aren't compared. `compare` says so, and `audit` leaves their invoices out.
+- Terms with no old code aren't compared. `compare` says so, and `audit` leaves their invoices out,
+  with a warning even if they add up to zero.
 - Suppliers, names of terms and invoice numbers are matched without regard to case. A supplier is
   under one set of terms, and may use an invoice number only once in a file.
 - A name or a number is also a repeat if it differs only in width or form, as Ａ－１ does from A-1

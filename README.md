@@ -30,9 +30,14 @@ A part of that comparison:
         2026-01-31                old 2026-03-25  new 2026-02-25
         2026-03-31                old 2026-05-25  new 2026-04-27 (moved from 2026-04-25)
 
-It exits with 0 even if it finds differences, with 1 for a mistake in a file, and with 2 for a
-wrong command line. That includes an option that takes a value and is given twice, even with the same
-value. So if you have several lists of holidays, join them into one file.
+Terms with no old code can't be audited. After any holiday warnings, `audit` warns on standard error
+of each such set that has an invoice in the file, in the terms file's order:
+
+    duedates: warning: Twentieth has no old code, so its invoices aren't audited
+
+`duedates` exits with 0 even if it warns or finds differences, with 1 for a mistake in a file, and
+with 2 for a wrong command line. That includes an option that takes a value and is given twice, even
+with the same value. So if you have several lists of holidays, join them into one file.
 
 ## The files
 All are UTF-8, with lines that end in LF or CR LF, and sample/ has one of each. A **terms** file
@@ -144,6 +149,8 @@ These hold for any input that isn't refused.
 - `audit` leaves out suppliers with no old code. It lists any other invoice, once, exactly when it's
   never paid, or is paid in two parts, or isn't paid on the old routine's day. The row has its terms,
   supplier, number, date and yen, and the days on which `schedule` pays it.
+- If `audit` leaves an invoice out for want of an old code, it has a warning for that invoice's
+  terms. No such warning is needless, or comes twice. The name in it is only tested.
 - None of the three shows a listed holiday or a weekend in `pay_on`, `new_day` or `second_part`.
 - For each invoice date, `compare` takes the old routine's day and the day that the terms name, and
   finds a difference exactly when they aren't the same. Every date in a run that it prints has that

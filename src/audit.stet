@@ -37,28 +37,13 @@ pub fn audit(accounts: [Account], calendar: Calendar) -> Report {
       and holidays == calendar
       and last report_on(entries) returned report
       and entries == all
-      and result == report
+      and result == Report { ..report, other_warnings: result.other_warnings }
   }
 
-  // An invoice that isn't audited has a warning that names its terms.
+  // It warns of each set of terms that it leaves out.
   claim if succeeds {
-    every account in accounts {
-      if is_left_out(account) {
-        result.other_warnings.has(uncoded_warning(account.terms.name))
-      }
-    }
+    result.other_warnings == left_out_terms(accounts).map(uncoded_warning)
   }
-
-  // No warning is needless, or comes twice.
-  claim if succeeds {
-    every warning in result.other_warnings {
-      any account in accounts {
-        is_left_out(account) and warning == uncoded_warning(account.terms.name)
-      }
-    }
-  }
-
-  claim if succeeds { result.other_warnings.all_distinct(warning => warning) }
 
   // No row shows a payment under the terms on a listed holiday, for either part.
   claim before Report.add_csv(_, _, _, rows) {
@@ -74,7 +59,35 @@ pub fn audit(accounts: [Account], calendar: Calendar) -> Report {
     }
   }
 
-  report_on(audited)
+  Report { ..report_on(audited), other_warnings: left_out_terms(accounts).map(uncoded_warning) }
+}
+
+// Returns the names of the terms whose invoices aren't audited, in the order of the accounts.
+fn left_out_terms(accounts: [Account]) -> List<Text> {
+  // An invoice that isn't audited has its terms named.
+  claim every account in accounts {
+    if is_left_out(account) { result.has(account.terms.name) }
+  }
+
+  // No name is needless, or comes twice.
+  claim every name in result {
+    any account in accounts { is_left_out(account) and account.terms.name == name }
+  }
+
+  claim result.all_distinct(name => name)
+
+  var names = Set<Text>()
+  for at, account in accounts {
+    invariant every done in accounts[..at] {
+      if is_left_out(done) { names.has(done.terms.name) }
+    }
+
+    if account.terms.old_code is none and not account.invoices.is_empty() {
+      names.add(account.terms.name)
+    }
+  }
+
+  names.keys()
 }
 
 fn uncoded_warning(terms_name: Str) -> Text {

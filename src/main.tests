@@ -619,7 +619,8 @@ test "terms with no old code don't hide the ones after them" with scenarios {
 
     write_file("terms", concat([uncoded_terms, sample_terms]))
     write_file("invoices", concat([sample_invoices, "Fuji,F-1,2027-01-08,5\n"]))
-    expect run_command(audit_command) == CommandResult { stdout: audited }
+    expect run_command(audit_command)
+      == CommandResult { stdout: audited, stderr: uncoded_warning("New") }
     expect run_command(compare_command).stdout == "New: no old code to compare with\n\n{compared}"
   })
 }
