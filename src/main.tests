@@ -1255,6 +1255,15 @@ test "terms still have one holiday step, and only later can be within the month"
   })
 }
 
+test "terms with no holiday step are offered all three" with scenarios {
+  with_samples(() => {
+    write_holiday_steps("")
+    expect run_command(schedule_command) == refused(
+      `terms:1: these terms need "on a bank holiday, pay earlier", "later" or "later within the month"`
+    )
+  })
+}
+
 test "a total that closes on its month's last weekend isn't paid before it's known" with scenarios {
   with_samples(() => {
     write_file("holidays", golden_week)
