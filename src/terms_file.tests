@@ -48,6 +48,13 @@ test "terms that are incomplete are refused" {
     .starts_with("1: these terms need")
 }
 
+test "terms with no holiday step are offered each one that there is" {
+  step = "{Step.on_holiday(each(Shift.all))}"
+  choice = step.trim_prefix("on a bank holiday, pay ")
+  message = problem_in("terms a\nclose on day 1, pay 1 month later on day 1")
+  expect message.contains("\"{step}\"") or message.contains("\"{choice}\"")
+}
+
 test "terms that could be read in two ways are refused" {
   expect problem_in(sample + "supplier AOKI STEEL") == `13: "AOKI STEEL" is already on line 7`
   expect problem_in(sample + "terms New") == `13: "New" is already on line 10`
