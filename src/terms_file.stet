@@ -76,7 +76,7 @@ fn Draft.finish(self) -> Terms {
 
   shift = @shift else fail BadLine {
     line: @line,
-    message: "these terms need \"on a bank holiday, pay earlier\" or \"later\"",
+    message: `these terms need "on a bank holiday, pay earlier", "later" or "later within the month"`,
   }
 
   Terms {
