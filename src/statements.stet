@@ -92,8 +92,10 @@ pub fn statements(terms: Terms, calendar: Calendar, invoices: [Invoice]) -> List
 
   var all = List<Statement>()
   for at, closes in dates {
-    // The statements so far are right, and end at the last date that's done.
+    // The statements so far are right.
     invariant is_history(terms, calendar, all)
+
+    // They end at the last date that's done.
     invariant every statement in all { at > 0 and statement.period.closes <= dates[at - 1] }
     invariant paid_in(all) + balance(all) == dates[..at].sum(done => billed_at(batches, done))
     invariant every statement in all {
