@@ -1,7 +1,10 @@
 # Notes
 
 ## Open questions
-None.
+- Should a note be refused if it also reads as rows? A vertical tab, a form feed, U+0085, U+2028 or
+  U+2029 needs no quote marks, so it may be inside a row. A quoted cell that mixes one with CR or LF
+  can then be a real note, or rows between stray quote marks. If its first and last lines by CR and
+  LF alone have exactly the commas for that, rule 8 comes first, and it's refused.
 
 ## Rules that must always hold
 1. Every invoice belongs to exactly one closing period.
@@ -26,7 +29,7 @@ None.
 15. Under `pay later within the month`, a payment that has a bank day left in its agreed month is made
     just when `pay later` would make it.
 16. Under that step, a payment is made after its agreed month only if rule 5 leaves no other day.
-17. No list of holidays that the command line names is ignored: it's used, or the command is refused.
+17. No list of holidays that the user names is ignored: it's used, or the command is refused.
 18. No invoice is paid twice because its number has another of the dashes that README.md lists.
 19. No row is lost for the kind of its line break.
 20. In `audit`, each invoice in the file is audited, or a warning names its terms.
@@ -76,10 +79,9 @@ None.
   and the terms, even if it's a comment. So is such a header in a CSV file.
 - A quoted CSV cell may have several lines, unless its first and last lines have enough commas to
   be the end of one row and the start of another. Two stray quote marks look just like that. Its
-  lines may end in LF, CR, CR LF, a vertical tab, a form feed, U+0085, U+2028 or U+2029. The last five
-  may also be inside a row, so the cell is refused too if its first and last lines by CR and LF alone
-  have exactly those commas.
-- That refusal names the line where the cell starts. Line numbers count only LF and CR LF.
+  lines may end in LF, CR, CR LF, a vertical tab, a form feed, U+0085, U+2028 or U+2029.
+- That refusal names the line where the cell starts, or line 1 in the header. Line numbers count
+  only LF and CR LF.
 - A repeated invoice, an unknown supplier or any other mistake stops the command before it prints.
   So does a closing or a payment after the year 9999, or a total that doesn't fit in 64 bits with
   what's brought forward. A period's own invoices needn't fit.

@@ -173,7 +173,8 @@ Stet's unicode library to trim text and to match names.
   they were read.
 - Refusing a repeated name or invoice number, whichever dashes it has.
 - Refusing a line break such as a bare carriage return, and stray quote marks that would join rows.
-  The proofs start from the rows as CSV defines them.
+  The proofs start from the rows as CSV defines them. Such a row can pass for a note if a stray line
+  break splits it as well.
 - Refusing a holiday's name with a ~, or a number that isn't a whole date. Days that a name gives
   only in words aren't noticed.
 - That good input isn't refused.
