@@ -6,7 +6,7 @@ import ./accounts
 import ./bank { Shift }
 import ./old_routine { OldCode }
 import ./periods { Closing, DayOfMonth, period_of }
-import ./samples { day }
+import ./helpers { day, days_after }
 import ./terms { Split, Terms, Wait, WaitLimit }
 import ./terms_file
 
@@ -78,9 +78,7 @@ fn Deal.terms(self, supplier: Int) -> Terms {
   }
 }
 
-fn Bill.date(self) -> time.Date {
-  day("2027-11-25").plus_days(@offset) else panic("it's in the calendar")
-}
+fn Bill.date(self) -> time.Date { days_after(day("2027-11-25"), @offset) }
 
 // The model takes one invoice at a time, and asks the old routine about its date alone.
 fn model_is_listed(bill: Bill, bills: [Bill], terms: Terms, calendar: Calendar) -> Bool {
@@ -89,7 +87,7 @@ fn model_is_listed(bill: Bill, bills: [Bill], terms: Terms, calendar: Calendar) 
   var paid = 0, waited = 0, date = day("2027-11-25")
   while date.year < 2030 {
     period = period_of(terms.closings, date)
-    date = period.closes.plus_days(1) else panic("it's in the calendar")
+    date = days_after(period.closes, 1)
     owed = own.filter(other => other.date() <= period.closes).sum(other => Int(other.yen)) - paid
     may_wait = terms.wait is some(wait) and owed < wait.under_yen and waited < wait.closings
     waited = if owed > 0 and may_wait { waited + 1 } else { 0 }

@@ -1,4 +1,4 @@
-import ./samples { day }
+import ./helpers { day }
 
 // The bank is closed from Thursday, December 31 to Sunday, January 3.
 fn new_year() -> Calendar {

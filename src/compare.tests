@@ -3,7 +3,7 @@
 import ./bank { Shift }
 import ./old_routine
 import ./periods { Closing, DayOfMonth, period_of }
-import ./samples { day }
+import ./helpers { day }
 import ./terms_file
 
 const two_terms = """

@@ -2,7 +2,7 @@
 
 import ./bank { Shift }
 import ./rewrite { terms_of }
-import ./samples { day }
+import ./helpers { day }
 import ./terms_file
 
 fn golden_week() -> Calendar {

@@ -1,7 +1,7 @@
 import csv
 import time { Date }
 import ./accounts
-import ./samples { day }
+import ./helpers { day, days_after }
 import ./schedule { schedule }
 import ./terms { WaitLimit }
 import ./terms_file
@@ -10,9 +10,7 @@ type Offset = Int where 0 <= it <= 200
 type Supplier = aoki | doi
 data Bill { supplier: Supplier, offset: Offset, yen: i8 }
 
-fn Bill.date(self) -> Date {
-  day("2027-01-01").plus_days(@offset) else panic("it's in the calendar")
-}
+fn Bill.date(self) -> Date { days_after(day("2027-01-01"), @offset) }
 
 // Returns a supplier's rows of a report, each with its cells by column.
 fn rows_for(supplier: Supplier, report: Report) -> List<Map<Text, Text>> {

@@ -2,7 +2,7 @@
 import csv
 import time { Date }
 import server/scenarios { CommandResult, run_command, start_command, write_file }
-import ./samples { day }
+import ./helpers { day, days_after }
 import ./steps { Step }
 
 const sample_codes: [u8] = embed "../sample/codes.csv"
@@ -316,9 +316,7 @@ fn month_start(month: Int) -> Date {
   day("2027-01-01").plus_months(month) else panic("it's in the calendar")
 }
 
-fn Holiday.date(self) -> Date {
-  month_start(@month).plus_days(@nearby) else panic("it's in the calendar")
-}
+fn Holiday.date(self) -> Date { days_after(month_start(@month), @nearby) }
 
 fn turns_of_months() -> List<Date> {
   day("2026-12-01").through(day("2029-02-28")).filter(date => date.day is not 3..=27)

@@ -1,6 +1,6 @@
 // These tests call the real C routine, and pin down its faults.
 
-import ./samples { day }
+import ./helpers { day }
 
 fn old_answer(code: Str, invoice_date: Str) -> Text {
   parsed = OldCode.parse(code) else panic("a test has a wrong code")

@@ -1,4 +1,4 @@
-import ./samples { day }
+import ./helpers { day }
 
 fn closing_on(day_of_month: DayOfMonth) -> Closing {
   Closing { day: day_of_month, months_later: 1, pay_day: month_end }

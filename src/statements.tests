@@ -1,6 +1,6 @@
 import ./bank { Shift }
 import ./periods { Closing, DayOfMonth, month_end }
-import ./samples { day }
+import ./helpers { day, days_after }
 import ./terms { Percent, Split, Wait, WaitLimit }
 
 fn twice_a_month() -> Terms {
@@ -88,11 +88,10 @@ data ModelRow {
   paid: List<(Date, Int)>,
 }
 
-fn after(date: Date, days: Int) -> Date { date.plus_days(days) else panic("it's in the calendar") }
-fn nth_day(offset: Offset) -> Date { after(day("2027-11-25"), offset) }
+fn nth_day(offset: Offset) -> Date { days_after(day("2027-11-25"), offset) }
 
 fn is_day(date: Date, wanted: Int) -> Bool {
-  date.day == wanted or date.day < wanted and after(date, 1).day == 1
+  date.day == wanted or date.day < wanted and days_after(date, 1).day == 1
 }
 
 fn model_period(closings: [Closing], from: Date) -> Period {
@@ -102,19 +101,19 @@ fn model_period(closings: [Closing], from: Date) -> Period {
       if is_day(date, closing.day) { return Period { closes: date, closing } }
     }
 
-    date = after(date, 1)
+    date = days_after(date, 1)
   }
 }
 
 fn model_pay_date(period: Period, extra_months: Int, shift: Shift, holidays: [Date]) -> Date {
   var date = period.closes, months_left = period.closing.months_later + extra_months
   while months_left > 0 or not is_day(date, period.closing.pay_day) {
-    date = after(date, 1)
+    date = days_after(date, 1)
     if date.day == 1 { months_left -= 1 }
   }
 
-  open =
-    period.closes.through(after(date, 250)).filter(d => d.weekday() < 6 and not holidays.has(d))
+  open = period.closes.through(days_after(date, 250))
+    .filter(d => d.weekday() < 6 and not holidays.has(d))
   next = open.first_where(d => d >= date) else panic("the holidays end")
   if shift == :later_within_month and (next.year, next.month) == (date.year, date.month) {
     return next
@@ -154,7 +153,7 @@ test "statements match a model that walks the calendar" (
   while owed > 0 or invoices.any(bill => bill.date >= date) {
     period = model_period(closings, date)
     own = invoices.filter(bill => date <= bill.date <= period.closes)
-    date = after(period.closes, 1)
+    date = days_after(period.closes, 1)
     if own.is_empty() and owed <= 0 { continue }
 
     total = owed + own.sum(bill => bill.yen)

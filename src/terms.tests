@@ -1,5 +1,5 @@
 import ./periods { Closing, month_end, period_of }
-import ./samples { day }
+import ./helpers { day }
 
 // Closes on January 20, 2027. Both February 28 and April 30 are closed days.
 fn paid(total: Int, above_yen: Threshold = 1_000_000) -> List<(Text, Int)> {
