@@ -1,19 +1,18 @@
 // These tests call the real C routine.
 
-import csv
 import time
 import ./accounts
 import ./bank { Shift }
+import ./helpers { day, days_after, rows_in }
 import ./old_routine { OldCode }
 import ./periods { Closing, DayOfMonth, period_of }
-import ./helpers { day, days_after }
 import ./terms { Split, Terms, Wait, WaitLimit }
 import ./terms_file
 
-// Reads the report back, and returns the invoice numbers in its order.
+// Audits these rows of an invoice file, and returns the invoice numbers that are listed, in order.
 fn listed_numbers(all_terms: [Terms], calendar: Calendar, rows: [Text]) -> List<Text> {
   text = "supplier,invoice,date,yen\n{rows.join("\n")}"
-  csv.rows(audit(accounts.parse(text, all_terms), calendar).text, ',')[1..].map(cells => cells[3])
+  rows_in(audit(accounts.parse(text, all_terms), calendar).text).map(row => row["invoice"])
 }
 
 const two_terms = """

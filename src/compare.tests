@@ -1,9 +1,9 @@
 // These tests call the real C routine.
 
 import ./bank { Shift }
+import ./helpers { day }
 import ./old_routine
 import ./periods { Closing, DayOfMonth, period_of }
-import ./helpers { day }
 import ./terms_file
 
 const two_terms = """

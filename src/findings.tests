@@ -1,8 +1,8 @@
 // These tests call the real C routine.
 
 import ./bank { Shift }
-import ./rewrite { terms_of }
 import ./helpers { day }
+import ./rewrite { terms_of }
 import ./terms_file
 
 fn golden_week() -> Calendar {

@@ -28,10 +28,9 @@ fn typed_row(id: Str, note: Str, note_at: Position) -> Text {
   cells.join(",")
 }
 
-// Returns none if the file is refused.
-fn ids_in(text: Str) -> List<Text>? {
+fn ids_in(text: Str) -> List<Text> {
   var ids = List<Text>()
-  each_row(text, ["id"], (_, _, cells) => ids.push(cells[0])) catch _ { return none }
+  each_row(text, ["id"], (_, _, cells) => ids.push(cells[0]))
   ids
 }
 
@@ -46,20 +45,16 @@ test "every row that was typed is read, or else the file is malformed and refuse
     ids.push("{id}")
   }
 
-  if ids_in(text) is some(found) {
-    expect found == ids
-  } else {
+  found = ids_in(text) catch _ {
     expect not ending.is_allowed or notes.any(note => not note.is_whole)
+    return
   }
+
+  expect found == ids
 }
 
 // Unlike CR and LF, these may be in a cell that has no quote marks.
 type RareBreak = Ending where it is not :lf | :crlf | :cr
-
-fn refused_line(text: Str) -> Int? {
-  each_row(text, ["id"], (_, _, _) => {}) catch bad { return bad.line }
-  none
-}
 
 test "rows between two stray quote marks are refused, whichever way each of them ends" (
   endings: List<Ending>,
@@ -75,7 +70,7 @@ test "rows between two stray quote marks are refused, whichever way each of them
 
   text.add("{last_ending.typed}{typed_row("last", closer.typed, note_at)}\n")
 
-  expect refused_line(text) == 2
+  expect ids_in(text) fails BadLine { line: 2, .. }
 }
 
 test "a line break in one of their cells doesn't hide such rows" (
@@ -87,7 +82,8 @@ test "a line break in one of their cells doesn't hide such rows" (
   first = typed_row(id, each(Note.ditto, Note.opening).typed, note_at)
   last = typed_row(id, each(Note.ditto, Note.closing).typed, note_at)
 
-  expect refused_line("{typed_row("id", "note", note_at)}\n{first}{ending.typed}{last}\n") == 2
+  text = "{typed_row("id", "note", note_at)}\n{first}{ending.typed}{last}\n"
+  expect ids_in(text) fails BadLine { line: 2, .. }
 }
 
 // Its middle lines have too many commas for a row, so it can't be read as one of the files above.
@@ -113,7 +109,7 @@ test "a heading or a note may have several lines, unless they could be rows" {
   expect ids_in("id,supplier,date,yen,{heading}\n1,a,b,5,{note}\n2,a,b,6,") == ["1", "2"]
 
   // With only three columns, the note's second line has as many cells as a row.
-  expect ids_in("id,yen,{heading}\n1,5,{note}\n2,6,") is none
+  expect ids_in("id,yen,{heading}\n1,5,{note}\n2,6,") fails BadLine { .. }
 }
 
 // Each row is one letter to a reader.

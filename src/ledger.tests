@@ -1,7 +1,6 @@
-import csv
 import time { Date }
 import ./accounts
-import ./helpers { day, days_after }
+import ./helpers { day, days_after, rows_in }
 import ./schedule { schedule }
 import ./terms { WaitLimit }
 import ./terms_file
@@ -11,14 +10,6 @@ type Supplier = aoki | doi
 data Bill { supplier: Supplier, offset: Offset, yen: i8 }
 
 fn Bill.date(self) -> Date { days_after(day("2027-01-01"), @offset) }
-
-// Returns a supplier's rows of a report, each with its cells by column.
-fn rows_for(supplier: Supplier, report: Report) -> List<Map<Text, Text>> {
-  rows = csv.rows(report.text.trim_prefix("\u{feff}"), ',')
-  rows[1..]
-    .map(cells => Map.of_pairs(List.filled_by(cells.size, at => (rows[0][at], cells[at]))))
-    .filter(row => row["supplier"] == supplier.name)
-}
 
 fn yen(cell: Str) -> Int { cell.to_int() else panic("the cell is a number") }
 
@@ -50,11 +41,11 @@ test "no yen is lost, paid twice or kept waiting too long" (limit: WaitLimit, bi
   expect shown.pay_days == scheduled.pay_days
 
   for supplier in Supplier.all {
-    payments = rows_for(supplier, scheduled)
+    payments = rows_in(scheduled.text).filter(row => row["supplier"] == supplier.name)
     expect payments.all(payment => yen(payment["yen"]) > 0)
 
     var carried = 0, owed_since = day("2027-01-01")
-    for row in rows_for(supplier, shown) {
+    for row in rows_in(shown.text).filter(row => row["supplier"] == supplier.name) {
       if carried <= 0 { owed_since = day(row["closes"]) }
       expect closings_between(owed_since, day(row["closes"])) <= limit
 

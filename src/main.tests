@@ -1,8 +1,7 @@
 // These tests run the real main on a simulated machine, which has the files in sample/.
-import csv
 import time { Date }
 import server/scenarios { CommandResult, run_command, start_command, write_file }
-import ./helpers { day, days_after }
+import ./helpers { day, days_after, rows_in }
 import ./steps { Step }
 
 const sample_codes: [u8] = embed "../sample/codes.csv"
@@ -464,9 +463,7 @@ test "audit shows the day that a second part is moved to" with scenarios {
 
 // Returns the dates in a CSV report's column, leaving out its empty cells.
 fn dates_under(column: Str, report: Str) -> List<Date> {
-  rows = csv.rows(report.trim_prefix("\u{feff}"), ',')
-  at = rows[0].find(column) else panic("the report has that column")
-  rows[1..].filter(cells => cells[at] != "").map(cells => day(cells[at]))
+  rows_in(report).filter(row => row[column] != "").map(row => day(row[column]))
 }
 
 test "no report shows a payment on a listed holiday" (trade: Trade, open: List<Holiday>)

@@ -1,3 +1,4 @@
+import ./helpers { problem_in }
 import ./terms_file
 
 test "each code's terms can be printed and read back" (code: OldCode, shift: Shift) {
@@ -13,18 +14,15 @@ test "30 means the end of the month, and any other day means itself" {
   ]
 }
 
-fn problem_in(rows: Str) -> Text {
-  _ = rewrite("supplier,code\n{rows}", :earlier) catch bad { return "{bad.line}: {bad.message}" }
-  "none"
-}
+fn rewrite_rows(rows: Str) -> List<Terms> { rewrite("supplier,code\n{rows}", :earlier) }
 
 test "codes that can't be rewritten are refused" {
-  expect problem_in("a,20020") == "none"
-  expect problem_in("a,20019") == "2: 20019 would pay before it closes"
-  expect problem_in("a,20131").starts_with(`2: "20131" isn't an old code`)
-  expect problem_in("a,20130\nA,20110") == `3: "A" is already on line 2`
+  expect problem_in("a,20020", rewrite_rows) == "none"
+  expect problem_in("a,20019", rewrite_rows) == "2: 20019 would pay before it closes"
+  expect problem_in("a,20131", rewrite_rows).starts_with(`2: "20131" isn't an old code`)
+  expect problem_in("a,20130\nA,20110", rewrite_rows) == `3: "A" is already on line 2`
 }
 
 test "a supplier's name can't smuggle a step into the terms" {
-  expect problem_in("\"a\nold code 10110\",20130").starts_with("2: a name can't have")
+  expect problem_in("\"a\nold code 10110\",20130", rewrite_rows).starts_with("2: a name can't have")
 }

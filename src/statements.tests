@@ -1,6 +1,6 @@
 import ./bank { Shift }
-import ./periods { Closing, DayOfMonth, month_end }
 import ./helpers { day, days_after }
+import ./periods { Closing, DayOfMonth, month_end }
 import ./terms { Percent, Split, Wait, WaitLimit }
 
 fn twice_a_month() -> Terms {

@@ -1,5 +1,5 @@
-import ./periods { Closing, month_end, period_of }
 import ./helpers { day }
+import ./periods { Closing, month_end, period_of }
 
 // Closes on January 20, 2027. Both February 28 and April 30 are closed days.
 fn paid(total: Int, above_yen: Threshold = 1_000_000) -> List<(Text, Int)> {
