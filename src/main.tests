@@ -2,6 +2,10 @@
 import time { Date }
 import server/scenarios { CommandResult, run_command, start_command, write_file }
 import ./helpers { day, days_after, rows_in }
+import ./scenes/files {
+  hold_back, holidays_of_2027, pay_earlier, pay_later, pay_within_month, small_terms,
+  twentieth_terms, write_invoices, write_split_invoice, year_end_terms,
+}
 import ./steps { Step }
 
 const sample_codes: [u8] = embed "../sample/codes.csv"
@@ -23,10 +27,6 @@ fn printed(lines: Str) -> CommandResult { CommandResult { stdout: "{lines}\n" } 
 
 fn refused(message: Str) -> CommandResult {
   CommandResult { exit_code: 1, stderr: "duedates: {message}\n" }
-}
-
-fn write_invoices(rows: Str) {
-  write_file("invoices", "supplier,invoice,date,yen\n{rows}\n")
 }
 
 test "rewrite prints a set of terms for each code" with scenarios {
@@ -97,7 +97,7 @@ test "a spreadsheet can't change an invoice number" with scenarios {
 test "a spreadsheet can't change a name, and still gets the dates and the yen as such"
     with scenarios {
   with_samples(() => {
-    write_file("terms", year_end_terms.replace("Year end", "30/30").replace("Aoki", "0042"))
+    write_file("terms", year_end_terms(name: "30/30", supplier: "0042"))
     write_invoices("0042,1,2027-03-01,500\n0042,2,2027-03-02,-70")
     expect run_command(schedule_command).stdout.lines()[1].replace("\"", "")
       == "2027-03-31,'0042,430,1 of 1,2027-03-31,2027-03-31,430,'1 / 2"
@@ -124,18 +124,9 @@ test "a payment beyond the list of holidays gets a warning" with scenarios {
   })
 }
 
-// The payment that's agreed for Friday, December 31, 2027 moves into 2028 if that's a holiday.
-const year_end_terms = """
-  terms Year end
-    close at month end, pay the same month at month end
-    on a bank holiday, pay later
-    old code 30030
-    supplier Aoki
-  """
-
 test "the year that a payment is moved into gets a warning" with scenarios {
   with_samples(() => {
-    write_file("terms", year_end_terms)
+    write_file("terms", year_end_terms())
     write_invoices("Aoki,1,2027-12-01,5")
     command = each(schedule_command, audit_command, compare_command)
 
@@ -208,23 +199,6 @@ test "a payment after a list that ends with the financial year gets a warning" w
       == CommandResult { stdout: "{schedule_header}\n{row}\n", stderr }
     expect run_command(audit_command) == CommandResult { stdout: "{audit_header}\n", stderr }
   })
-}
-
-// The second part of this invoice is due on Friday, December 31, 2027.
-fn write_split_invoice() {
-  write_file(
-    "terms",
-    """
-      terms Twentieth
-        close on day 20, pay 1 month later at month end
-        on a bank holiday, pay earlier
-        above 1,000,000 yen, hold back 40% for 2 months
-        old code 20130
-        supplier Doi
-      """,
-  )
-
-  write_invoices("Doi,D-1,2027-09-10,2000001")
 }
 
 test "a second part after the last listed holiday gets a warning" with scenarios {
@@ -542,20 +516,35 @@ test "audit lists a split total even if its first part is on the old day" with s
   })
 }
 
+// These three sets are those of sample/terms.txt, without their old codes.
+fn uncoded_twentieth() -> Text {
+  twentieth_terms([pay_earlier, hold_back, "supplier Aoki Steel", "supplier 千葉製紙"])
+}
+
+const uncoded_month_end = """
+  terms Month end
+    close at month end, pay 1 month later on day 25
+    on a bank holiday, pay later
+    supplier Doi Textiles
+  """
+
+const uncoded_twice_a_month = """
+  terms Twice a month
+    close on day 15, pay 1 month later on day 5
+    close at month end, pay 1 month later on day 20
+    on a bank holiday, pay earlier
+    supplier Endo Foods
+  """
+
+// sample/invoices.csv has no invoice under these terms.
+fn uncoded_new() -> Text { twentieth_terms([pay_earlier, "supplier Fuji"], name: "New") }
+
 test "audit leaves out suppliers that have no old code" with scenarios {
   with_samples(() => {
-    write_file("terms", sample_terms.utf8_lossy().replace("old code", "# old code"))
+    write_file("terms", "{uncoded_twentieth()}{uncoded_month_end}\n{uncoded_twice_a_month}")
     expect run_command(audit_command).stdout.lines().size == 1
   })
 }
-
-const uncoded_terms = """
-  terms New
-    close on day 20, pay 1 month later at month end
-    on a bank holiday, pay earlier
-    supplier Fuji
-
-  """
 
 fn uncoded_warning(terms: Str) -> Text {
   "duedates: warning: {terms} has no old code, so its invoices aren't audited\n"
@@ -563,22 +552,10 @@ fn uncoded_warning(terms: Str) -> Text {
 
 test "audit doesn't look clean if an old code is forgotten" with scenarios {
   with_samples(() => {
-    write_file("holidays", golden_week)
-    write_file(
-      "terms",
-      """
-        terms Twentieth
-          close on day 20, pay 1 month later at month end
-          on a bank holiday, pay earlier
-          supplier Aoki
-
-        terms Coded
-          close on day 20, pay 1 month later at month end
-          on a bank holiday, pay earlier
-          old code 20130
-          supplier Doi
-        """,
-    )
+    write_file("holidays", holidays_of_2027)
+    uncoded = twentieth_terms([pay_earlier, "supplier Aoki"])
+    coded = twentieth_terms([pay_earlier, "old code 20130", "supplier Doi"], name: "Coded")
+    write_file("terms", "{uncoded}\n{coded}")
 
     write_invoices("Aoki,A-1,2027-01-08,1000\nDoi,D-1,2027-01-08,2000")
     row =
@@ -591,8 +568,18 @@ test "audit doesn't look clean if an old code is forgotten" with scenarios {
 test "only audit warns of terms with no old code, once each, in order and after the holidays"
     with scenarios {
   with_samples(() => {
-    terms = sample_terms.utf8_lossy().replace("old code 20", "# ").replace("old code 30120", "")
-    write_file("terms", "{uncoded_terms}{terms}")  // The set named New has no invoices.
+    write_file(
+      "terms",
+      """
+        {uncoded_new()}
+        {uncoded_twentieth()}
+        {uncoded_month_end}
+          old code 30125
+
+        {uncoded_twice_a_month}
+        """,
+    )
+
     write_invoices("""
       Endo Foods,1,2027-01-04,0
       Doi Textiles,1,2031-01-10,5
@@ -612,7 +599,7 @@ test "terms with no old code don't hide the ones after them" with scenarios {
     audited = run_command(audit_command).stdout
     compared = run_command(compare_command).stdout
 
-    write_file("terms", concat([uncoded_terms, sample_terms]))
+    write_file("terms", concat([uncoded_new(), sample_terms]))
     write_file("invoices", concat([sample_invoices, "Fuji,F-1,2027-01-08,5\n"]))
     expect run_command(audit_command)
       == CommandResult { stdout: audited, stderr: uncoded_warning("New") }
@@ -671,7 +658,7 @@ test "no row is lost inside another" with scenarios {
 
 test "no row is lost behind a bare carriage return between two ditto marks" with scenarios {
   with_samples(() => {
-    write_holiday_steps("on a bank holiday, pay earlier")
+    write_file("terms", twentieth_terms([pay_earlier, "supplier Aoki"]))
     write_file(
       "invoices",
       "supplier,invoice,date,yen,note\nAoki,A-1,2027-01-08,1000,\"\rAoki,A-2,2027-01-09,2000,\"\n",
@@ -694,7 +681,7 @@ test "a hidden row is refused where its cell starts, even after a note of two li
 
 test "a real note may have a bare carriage return, and A1 and Aー1 aren't A-1" with scenarios {
   with_samples(() => {
-    write_holiday_steps("on a bank holiday, pay earlier")
+    write_file("terms", twentieth_terms([pay_earlier, "supplier Aoki"]))
     write_file(
       "invoices",
       """
@@ -730,22 +717,15 @@ test "a reader that goes away ends the tool with 141" with scenarios {
   })
 }
 
-const golden_week = "2027-01-01\n2027-04-29\n2027-05-03\n2027-05-04\n2027-05-05\n2027-12-31\n"
-
 fn write_credits() {
-  write_file("holidays", golden_week)
-  write_file(
-    "terms",
-    """
-      terms Twentieth
-        close on day 20, pay 1 month later at month end
-        on a bank holiday, pay earlier
-        above 1,000,000 yen, hold back 40% for 2 months
-        old code 20130
-        supplier Aoki
-        supplier Doi
-      """,
-  )
+  write_file("holidays", holidays_of_2027)
+  write_file("terms", twentieth_terms([
+    pay_earlier,
+    hold_back,
+    "old code 20130",
+    "supplier Aoki",
+    "supplier Doi",
+  ]))
 
   write_invoices("""
     Aoki,A-1,2027-01-10,2000001
@@ -854,17 +834,6 @@ test "compare mentions the wait, and keeps its dates" with scenarios {
   })
 }
 
-const small_terms = """
-  terms Small
-    close at month end, pay 1 month later on day 5
-    on a bank holiday, pay later
-    under 10,000 yen, wait up to 2 closings
-    old code 30105
-    supplier Baba
-    supplier Chiba
-    supplier Doi
-  """
-
 const small_invoices = """
   Baba,B-1,2027-02-10,9999
   Chiba,C-1,2027-01-10,4000
@@ -878,8 +847,8 @@ const small_invoices = """
 
 test "schedule pays a small total once it has grown or has waited long enough" with scenarios {
   with_samples(() => {
-    write_file("holidays", golden_week)
-    write_file("terms", small_terms)
+    write_file("holidays", holidays_of_2027)
+    write_file("terms", small_terms())
     write_invoices(small_invoices)
     expect run_command(schedule_command) == printed("""
       {schedule_header}
@@ -894,7 +863,7 @@ test "schedule pays a small total once it has grown or has waited long enough" w
 // The old routine misses the closing of A-1 and D-1, and so has the day that they wait for.
 test "audit lists a carried invoice last, unless its days agree" with scenarios {
   with_samples(() => {
-    write_file("holidays", golden_week)
+    write_file("holidays", holidays_of_2027)
     write_file(
       "terms",
       """
@@ -966,8 +935,8 @@ const three_closings = """
 
 test "ledger shows a closing without invoices only if it pays" with scenarios {
   with_samples(() => {
-    write_file("holidays", golden_week)
-    write_file("terms", "{small_terms}\n\n{three_closings}\n")
+    write_file("holidays", holidays_of_2027)
+    write_file("terms", "{small_terms()}\n\n{three_closings}\n")
     write_invoices("{small_invoices}\nGoto,G-1,2027-02-05,4001")
     expect run_command(ledger_command) == printed("""
       {ledger_header}
@@ -989,7 +958,7 @@ test "ledger shows a closing without invoices only if it pays" with scenarios {
 
 test "ledger refuses a wait of more than 12 closings, and names its line" with scenarios {
   with_samples(() => {
-    write_file("terms", small_terms.replace("up to 2", "up to 13"))
+    write_file("terms", small_terms(wait_limit: 13))
     write_invoices("Baba,B-1,2027-02-10,9999")
     expect run_command(ledger_command) == refused("terms:4: wait from 1 to 12 closings")
   })
@@ -1011,7 +980,7 @@ test "ledger shows what was billed exactly, even if only a credit makes the tota
 
 test "only the closing that pays a waiting total can cause a holiday warning" with scenarios {
   with_samples(() => {
-    write_file("terms", small_terms)
+    write_file("terms", small_terms())
     write_invoices("Baba,B-1,2027-02-10,9999")  // It's due on May 5, and not March 5 or April 5.
     command = each(schedule_command, ledger_command, audit_command)
 
@@ -1025,7 +994,7 @@ test "only the closing that pays a waiting total can cause a holiday warning" wi
 
 test "schedule keeps month-end payments within their month" with scenarios {
   with_samples(() => {
-    write_file("holidays", golden_week)
+    write_file("holidays", holidays_of_2027)
     write_file(
       "terms",
       """
@@ -1058,7 +1027,7 @@ test "schedule keeps month-end payments within their month" with scenarios {
 
 test "within the month differs from later only where that would leave the month" with scenarios {
   with_samples(() => {
-    write_file("holidays", "{golden_week}2027-08-30\n2027-08-31\n")
+    write_file("holidays", "{holidays_of_2027}2027-08-30\n2027-08-31\n")
     write_file(
       "terms",
       """
@@ -1097,7 +1066,7 @@ test "within the month differs from later only where that would leave the month"
 
 test "each part of a split, and a carried total, stays within its own month" with scenarios {
   with_samples(() => {
-    write_file("holidays", golden_week)
+    write_file("holidays", holidays_of_2027)
     write_file(
       "terms",
       """
@@ -1140,16 +1109,11 @@ test "each part of a split, and a carried total, stays within its own month" wit
 
 test "audit uses the days within the month, with the same causes" with scenarios {
   with_samples(() => {
-    write_file("holidays", golden_week)
+    write_file("holidays", holidays_of_2027)
     write_file(
       "terms",
       """
-        terms Twentieth
-          close on day 20, pay 1 month later at month end
-          on a bank holiday, pay later within the month
-          old code 20130
-          supplier Aoki
-
+        {twentieth_terms([pay_within_month, "old code 20130", "supplier Aoki"])}
         terms Month end
           close at month end, pay 1 month later on day 25
           on a bank holiday, pay later within the month
@@ -1177,7 +1141,7 @@ test "audit uses the days within the month, with the same causes" with scenarios
 
 test "compare uses the days within the month, and shows the agreed day" with scenarios {
   with_samples(() => {
-    write_file("holidays", "{golden_week}2028-01-01\n2028-12-31\n")
+    write_file("holidays", "{holidays_of_2027}2028-01-01\n2028-12-31\n")
     write_file(
       "terms",
       """
@@ -1221,30 +1185,17 @@ test "rewrite can have every set of terms pay later within the month" with scena
   })
 }
 
-fn write_holiday_steps(holiday_steps: Str) {
-  write_file(
-    "terms",
-    """
-      terms Twentieth
-        close on day 20, pay 1 month later at month end
-        {holiday_steps}
-        supplier Aoki
-      """,
-  )
-}
-
 test "terms still have one holiday step, and only later can be within the month" with scenarios {
   with_samples(() => {
-    write_file("holidays", golden_week)
+    write_file("holidays", holidays_of_2027)
     write_invoices("Aoki,A-1,2027-01-10,10000")
 
-    write_holiday_steps(
-      "on a bank holiday, pay later within the month\non a bank holiday, pay later"
-    )
+    write_file("terms", twentieth_terms([pay_within_month, pay_later, "supplier Aoki"]))
     expect run_command(schedule_command)
       == refused("terms:4: these terms already have a step for holidays")
 
-    write_holiday_steps("on a bank holiday, pay earlier within the month")
+    step = "on a bank holiday, pay earlier within the month"
+    write_file("terms", twentieth_terms([step, "supplier Aoki"]))
     expect run_command(schedule_command)
       == refused(`terms:3: expected a step like "on a bank holiday, pay earlier"`)
   })
@@ -1252,7 +1203,7 @@ test "terms still have one holiday step, and only later can be within the month"
 
 test "terms with no holiday step are offered all three" with scenarios {
   with_samples(() => {
-    write_holiday_steps("")
+    write_file("terms", twentieth_terms(["supplier Aoki"]))
     expect run_command(schedule_command) == refused(
       `terms:1: these terms need "on a bank holiday, pay earlier", "later" or "later within the month"`
     )
@@ -1261,8 +1212,8 @@ test "terms with no holiday step are offered all three" with scenarios {
 
 test "a total that closes on its month's last weekend isn't paid before it's known" with scenarios {
   with_samples(() => {
-    write_file("holidays", golden_week)
-    write_file("terms", year_end_terms.replace("pay later", "pay later within the month"))
+    write_file("holidays", holidays_of_2027)
+    write_file("terms", year_end_terms(holiday_step: pay_within_month))
     write_invoices("Aoki,A-1,2027-07-31,500")
     expect run_command(schedule_command) == printed("""
       {schedule_header}
@@ -1273,8 +1224,8 @@ test "a total that closes on its month's last weekend isn't paid before it's kno
 
 test "a payment that stays in December needs no holidays for the next year" with scenarios {
   with_samples(() => {
-    write_file("holidays", golden_week)
-    write_holiday_steps("on a bank holiday, pay later within the month\nold code 20130")
+    write_file("holidays", holidays_of_2027)
+    write_file("terms", twentieth_terms([pay_within_month, "old code 20130", "supplier Aoki"]))
     write_invoices("Aoki,A-1,2027-11-10,500")
     result = run_command(each(schedule_command, ledger_command, audit_command))
     expect result.exit_code == 0 and result.stderr == ""
@@ -1317,7 +1268,7 @@ test "a flag may be repeated" with scenarios {
 
 test "an invoice isn't paid twice because its dash differs" with scenarios {
   with_samples(() => {
-    write_holiday_steps("on a bank holiday, pay earlier")
+    write_file("terms", twentieth_terms([pay_earlier, "supplier Aoki"]))
     write_invoices("Aoki,A-1,2027-01-08,1000\nAoki,Ａ\u{2212}１,2027-01-08,1000")
     expect run_command(each(schedule_command, ledger_command, audit_command))
       == refused("invoices:3: \"Ａ\u{2212}１\" is already on line 2")
@@ -1331,7 +1282,7 @@ test "a name isn't new because its dash differs" with scenarios {
       == refused("codes:4: \"Aoki\u{2010}Doi\" is already on line 2")
 
     step = each("terms", "supplier")
-    write_file("terms", "{year_end_terms}\n{step} A-B\n{step} A\u{2015}B")
+    write_file("terms", "{year_end_terms()}\n{step} A-B\n{step} A\u{2015}B")
     expect run_command(compare_command) == refused("terms:7: \"A\u{2015}B\" is already on line 6")
   })
 }
@@ -1339,7 +1290,7 @@ test "a name isn't new because its dash differs" with scenarios {
 test "a dash is shown as it was written, and a supplier's has to be the one in the terms"
     with scenarios {
   with_samples(() => {
-    write_file("terms", year_end_terms.replace("Aoki", "Aoki-Doi"))
+    write_file("terms", year_end_terms(supplier: "Aoki-Doi"))
     write_invoices("Aoki-Doi,A\u{2212}2,2027-03-01,5")
     expect run_command(each(schedule_command, ledger_command, audit_command)).stdout
       .contains("A\u{2212}2")
