@@ -1,4 +1,5 @@
 // These tests run the real main on a simulated machine, which has the files in sample/.
+
 import time { Date }
 import server/scenarios { CommandResult, run_command, start_command, write_file }
 import ./helpers { day, days_after, rows_in }
@@ -6,14 +7,23 @@ import ./scenes/files {
   hold_back, holidays_of_2027, pay_earlier, pay_later, pay_within_month, small_terms,
   twentieth_terms, write_invoices, write_split_invoice, year_end_terms,
 }
+import ./scenes/outputs {
+  audit_header, credit_warning, end_warning, ledger_header, printed, refused, schedule_header,
+  start_warning, uncoded_warning, unlisted_years_warning,
+}
 import ./steps { Step }
 
 const sample_codes: [u8] = embed "../sample/codes.csv"
-const sample_terms: [u8] = embed "../sample/terms.txt"
-const sample_invoices: [u8] = embed "../sample/invoices.csv"
+pub const sample_terms: [u8] = embed "../sample/terms.txt"
+pub const sample_invoices: [u8] = embed "../sample/invoices.csv"
 const sample_holidays: [u8] = embed "../sample/holidays.txt"
 
-fn with_samples(scene: fn()) {
+pub const schedule_command = "schedule terms invoices --holidays holidays"
+pub const ledger_command = "ledger terms invoices --holidays holidays"
+pub const audit_command = "audit terms invoices --holidays holidays"
+pub const compare_command = "compare terms --holidays holidays --from 2027 --to 2027"
+
+pub fn with_samples(scene: fn()) {
   scenarios.run(main, autostart: false, () => {
     write_file("codes", sample_codes)
     write_file("terms", sample_terms)
@@ -23,10 +33,46 @@ fn with_samples(scene: fn()) {
   })
 }
 
-fn printed(lines: Str) -> CommandResult { CommandResult { stdout: "{lines}\n" } }
+fn given_twice(option: Str) -> CommandResult {
+  CommandResult { exit_code: 2, stderr: "duedates: {option} was given twice (see --help)\n" }
+}
 
-fn refused(message: Str) -> CommandResult {
-  CommandResult { exit_code: 1, stderr: "duedates: {message}\n" }
+test "a second list of holidays can't hide the first" with scenarios {
+  with_samples(() => {
+    write_file("year-end", "2027-01-02\n2027-01-03\n2027-12-31\n")
+    command = each(schedule_command, ledger_command, audit_command, compare_command)
+    expect run_command("{command} --holidays year-end") == given_twice("--holidays")
+  })
+}
+
+test "no option takes a value twice, even the same one" with scenarios {
+  with_samples(() => {
+    (command, option, value) = each(
+      (schedule_command, "--holidays", "holidays"),
+      (ledger_command, "--holidays", "holidays"),
+      (audit_command, "--holidays", "holidays"),
+      (compare_command, "--holidays", "holidays"),
+      (compare_command, "--from", "2027"),
+      (compare_command, "--to", "2027"),
+      ("rewrite codes --on-holiday later", "--on-holiday", "later"),
+    )
+
+    expect run_command("{command} {option}{each(" ", "=")}{value}") == given_twice(option)
+  })
+}
+
+test "a flag may be repeated" with scenarios {
+  with_samples(() => {
+    expect run_command("{compare_command} --all --all") == run_command("{compare_command} --all")
+  })
+}
+
+test "a reader that goes away ends the tool with 141" with scenarios {
+  with_samples(() => {
+    process = start_command(schedule_command)
+    process.close_output()
+    expect process.wait_for_exit(1m) == 141
+  })
 }
 
 test "rewrite prints a set of terms for each code" with scenarios {
@@ -54,11 +100,6 @@ test "rewrite prints a set of terms for each code" with scenarios {
     expect run_command("rewrite codes --on-holiday later").stdout.count("holiday, pay later") == 3
   })
 }
-
-const schedule_command = "schedule terms invoices --holidays holidays"
-const ledger_command = "ledger terms invoices --holidays holidays"
-const audit_command = "audit terms invoices --holidays holidays"
-const compare_command = "compare terms --holidays holidays --from 2027 --to 2027"
 
 test "schedule lists each payment" with scenarios {
   with_samples(() => {
@@ -108,19 +149,15 @@ test "a spreadsheet can't change a name, and still gets the dates and the yen as
   })
 }
 
-fn warning(years: Str) -> Text {
-  "duedates: warning: no holidays are listed in {years}, so only weekends count there\n"
-}
-
 test "a payment beyond the list of holidays gets a warning" with scenarios {
   with_samples(() => {
     write_invoices("Aoki Steel,1,2030-10-01,2000000")  // Only the second part is in 2031.
     result = run_command(schedule_command)
     expect result.exit_code == 0 and result.stdout.lines().size == 3
-    expect result.stderr == warning("2031")
+    expect result.stderr == unlisted_years_warning("2031")
 
     audited = run_command(audit_command)
-    expect audited.exit_code == 0 and audited.stderr == warning("2031")
+    expect audited.exit_code == 0 and audited.stderr == unlisted_years_warning("2031")
   })
 }
 
@@ -134,7 +171,7 @@ test "the year that a payment is moved into gets a warning" with scenarios {
     expect run_command(command).stderr == end_warning("2027-01-01")
 
     write_file("holidays", "2027-01-01\n2027-12-31")
-    expect run_command(command).stderr == warning("2028")
+    expect run_command(command).stderr == unlisted_years_warning("2028")
   })
 }
 
@@ -155,7 +192,7 @@ test "the year that a payment is moved out of gets a warning" with scenarios {
     write_invoices("Aoki,1,2027-12-01,5")  // January 1, 2028 is a Saturday.
     expect run_command(schedule_command).stdout.lines()[1].starts_with("2027-12-31,")
     expect run_command(each(schedule_command, audit_command, compare_command)).stderr
-      == warning("2028") + end_warning("2027-01-01")
+      == unlisted_years_warning("2028") + end_warning("2027-01-01")
   })
 }
 
@@ -163,20 +200,9 @@ test "audit warns even if it lists nothing, since a missing holiday may be why" 
   with_samples(() => {
     write_invoices("Doi Textiles,1,2031-01-10,5")
     result = run_command(audit_command)
-    expect result.stdout.lines().size == 1 and result.stderr == warning("2031")
+    expect result.stdout.lines().size == 1 and result.stderr == unlisted_years_warning("2031")
   })
 }
-
-fn start_warning(first: Str) -> Text {
-  "duedates: warning: the listed holidays start on {first}, so only weekends count before that\n"
-}
-
-fn end_warning(last: Str) -> Text {
-  "duedates: warning: the listed holidays end on {last}, so only weekends count after that\n"
-}
-
-const schedule_header = "\u{feff}pay_on,supplier,yen,part,agreed_day,closes,period_total,invoices"
-const audit_header = "\u{feff}terms,cause,supplier,invoice,date,yen,old_day,new_day,second_part"
 
 test "a payment after a list that ends with the financial year gets a warning" with scenarios {
   with_samples(() => {
@@ -250,7 +276,7 @@ test "each warning comes once, in the order years, start, end" with scenarios {
       "Aoki Steel,1,2027-12-01,5\nAoki Steel,2,2027-10-01,2000000\nAoki Steel,3,2027-01-04,5"
     )
     expect run_command(each(schedule_command, audit_command, compare_command)).stderr
-      == warning("2028") + start_warning("2027-04-29") + end_warning("2027-11-03")
+      == unlisted_years_warning("2028") + start_warning("2027-04-29") + end_warning("2027-11-03")
   })
 }
 
@@ -263,8 +289,8 @@ test "a list covers its first and last days, and not the days beside them" with 
       ("2027-02-26\n2027-02-27", start_warning("2027-02-26")),
       ("2027-02-24\n2027-02-25", end_warning("2027-02-25")),  // It's moved to the 26th.
       ("2027-02-24", end_warning("2027-02-24")),
-      ("2026-05-05\n2028-05-05", warning("2027")),
-      ("", warning("2027")),
+      ("2026-05-05\n2028-05-05", unlisted_years_warning("2027")),
+      ("", unlisted_years_warning("2027")),
     ] {
       write_file("holidays", holidays)
       expect run_command(command).stderr == stderr
@@ -342,7 +368,7 @@ fn model_warnings(holidays: [Date], scheduled: Str) -> Text {
   }
 
   listed = years.sorted().map(year => "{year}").join(", ")
-  "{if years.is_empty() { "" } else { warning(listed) }}{start}{end}"
+  "{if years.is_empty() { "" } else { unlisted_years_warning(listed) }}{start}{end}"
 }
 
 test "schedule, ledger and audit warn of just the days that the holidays don't cover" (
@@ -376,7 +402,7 @@ test "compare warns of a date on which the two agree" with scenarios {
 
     write_file("holidays", "2027-01-01\n2027-12-31\n")
     result = run_command(compare_command)
-    expect result.exit_code == 0 and result.stderr == warning("2028")
+    expect result.exit_code == 0 and result.stderr == unlisted_years_warning("2028")
     expect result.stdout == """
       Tenth (old code 20110): 90 of 365 invoice dates differ
         due on a bank holiday or a weekend: 90 dates
@@ -546,10 +572,6 @@ test "audit leaves out suppliers that have no old code" with scenarios {
   })
 }
 
-fn uncoded_warning(terms: Str) -> Text {
-  "duedates: warning: {terms} has no old code, so its invoices aren't audited\n"
-}
-
 test "audit doesn't look clean if an old code is forgotten" with scenarios {
   with_samples(() => {
     write_file("holidays", holidays_of_2027)
@@ -588,8 +610,11 @@ test "only audit warns of terms with no old code, once each, in order and after 
       """)
 
     expect run_command(audit_command).stderr
-      == warning("2031") + uncoded_warning("Twentieth") + uncoded_warning("Twice a month")
-    expect run_command(each(schedule_command, ledger_command)).stderr == warning("2031")
+      == unlisted_years_warning("2031")
+        + uncoded_warning("Twentieth")
+        + uncoded_warning("Twice a month")
+    expect run_command(each(schedule_command, ledger_command)).stderr
+      == unlisted_years_warning("2031")
     expect run_command(compare_command).stderr == ""
   })
 }
@@ -709,14 +734,6 @@ test "no row is lost inside the header" with scenarios {
   })
 }
 
-test "a reader that goes away ends the tool with 141" with scenarios {
-  with_samples(() => {
-    process = start_command(schedule_command)
-    process.close_output()
-    expect process.wait_for_exit(1m) == 141
-  })
-}
-
 fn write_credits() {
   write_file("holidays", holidays_of_2027)
   write_file("terms", twentieth_terms([
@@ -738,10 +755,6 @@ fn write_credits() {
     Doi,D-2,2027-02-15,12000
     Doi,D-3,2027-02-18,-20000
     """)
-}
-
-fn credit_warning(yen: Str, supplier: Str) -> Text {
-  "duedates: warning: a credit of {yen} yen with {supplier} is still unused\n"
 }
 
 test "a credit comes off the next payment, and never off an earlier closing's" with scenarios {
@@ -800,10 +813,10 @@ test "schedule warns of unused credits after the holidays, in the terms file's o
     result = run_command(schedule_command)
     expect result.exit_code == 0
     expect result.stderr
-      == warning("2031")
+      == unlisted_years_warning("2031")
         + credit_warning("1", "千葉製紙")
         + credit_warning("9,223,372,036,854,775,808", "Endo Foods")
-    expect run_command(audit_command).stderr == warning("2031")
+    expect run_command(audit_command).stderr == unlisted_years_warning("2031")
   })
 }
 
@@ -901,9 +914,6 @@ test "audit lists a carried invoice last, unless its days agree" with scenarios 
       """)
   })
 }
-
-const ledger_header =
-  "\u{feff}supplier,closes,brought_forward,billed,paid,carried_forward,pay_on,second_part,invoices"
 
 test "ledger shows credits being carried, and doesn't warn of them" with scenarios {
   with_samples(() => {
@@ -1229,40 +1239,6 @@ test "a payment that stays in December needs no holidays for the next year" with
     write_invoices("Aoki,A-1,2027-11-10,500")
     result = run_command(each(schedule_command, ledger_command, audit_command))
     expect result.exit_code == 0 and result.stderr == ""
-  })
-}
-
-fn given_twice(option: Str) -> CommandResult {
-  CommandResult { exit_code: 2, stderr: "duedates: {option} was given twice (see --help)\n" }
-}
-
-test "a second list of holidays can't hide the first" with scenarios {
-  with_samples(() => {
-    write_file("year-end", "2027-01-02\n2027-01-03\n2027-12-31\n")
-    command = each(schedule_command, ledger_command, audit_command, compare_command)
-    expect run_command("{command} --holidays year-end") == given_twice("--holidays")
-  })
-}
-
-test "no option takes a value twice, even the same one" with scenarios {
-  with_samples(() => {
-    (command, option, value) = each(
-      (schedule_command, "--holidays", "holidays"),
-      (ledger_command, "--holidays", "holidays"),
-      (audit_command, "--holidays", "holidays"),
-      (compare_command, "--holidays", "holidays"),
-      (compare_command, "--from", "2027"),
-      (compare_command, "--to", "2027"),
-      ("rewrite codes --on-holiday later", "--on-holiday", "later"),
-    )
-
-    expect run_command("{command} {option}{each(" ", "=")}{value}") == given_twice(option)
-  })
-}
-
-test "a flag may be repeated" with scenarios {
-  with_samples(() => {
-    expect run_command("{compare_command} --all --all") == run_command("{compare_command} --all")
   })
 }
 
