@@ -41,6 +41,23 @@ test "no row is lost behind a bare carriage return between two ditto marks" with
   })
 }
 
+test "a cell that reads both as a note and as rows is refused" with scenarios {
+  with_samples(() => {
+    write_file("terms", twentieth_terms([pay_earlier, "supplier Aoki"]))
+    write_file(
+      "invoices",
+      """
+        supplier,invoice,date,yen,note
+        Aoki,A-1,2027-01-08,1000,"
+        Aoki,A\u{b}2,2027-01-09,2000,"
+
+        """,
+    )
+
+    expect run_command(schedule_command) == refused("invoices:2: {hidden_row}")
+  })
+}
+
 test "a hidden row is refused where its cell starts, even after a note of two lines"
     with scenarios {
   with_samples(() => {

@@ -134,6 +134,39 @@ test "a total that closes on its month's last weekend isn't paid before it's kno
   })
 }
 
+test "a payment moves back to its closing day, and never past it" with scenarios {
+  with_samples(() => {
+    write_file("holidays", holidays_of_2027)
+    write_file(
+      "terms",
+      """
+        terms Earlier
+          close at month end, pay the same month at month end
+          on a bank holiday, pay earlier
+          supplier Aoki
+
+        terms Within
+          close at month end, pay the same month at month end
+          on a bank holiday, pay later within the month
+          supplier Baba
+
+        terms Thirtieth
+          close on day 30, pay the same month at month end
+          on a bank holiday, pay earlier
+          supplier Doi
+        """,
+    )
+
+    write_invoices("Aoki,A-1,2027-07-10,1000\nBaba,B-1,2027-07-10,2000\nDoi,D-1,2027-07-10,4000")
+    expect run_command(schedule_command) == printed("""
+      {schedule_header}
+      2027-07-30,Doi,4000,1 of 1,2027-07-31,2027-07-30,4000,D-1
+      2027-08-02,Aoki,1000,1 of 1,2027-07-31,2027-07-31,1000,A-1
+      2027-08-02,Baba,2000,1 of 1,2027-07-31,2027-07-31,2000,B-1
+      """)
+  })
+}
+
 test "audit uses the days within the month, with the same causes" with scenarios {
   with_samples(() => {
     write_file("holidays", holidays_of_2027)

@@ -85,6 +85,34 @@ test "only audit warns of terms with no old code, once each, in order and after 
   })
 }
 
+test "audit warns in the terms file's order, and not the alphabet's or the invoices'"
+    with scenarios {
+  with_samples(() => {
+    write_file("holidays", holidays_of_2027)
+    write_file(
+      "terms",
+      """
+        {twentieth_terms([pay_earlier, "supplier Aoki", "supplier Baba"])}
+        {twentieth_terms([pay_earlier, "supplier Chiba"], name: "Unused")}
+        terms Month end
+          close at month end, pay 1 month later on day 25
+          on a bank holiday, pay later
+          supplier Doi
+        """,
+    )
+
+    write_invoices("""
+      Doi,D-1,2027-01-08,500
+      Doi,D-2,2027-01-09,-500
+      Baba,B-1,2027-01-08,1000
+      Aoki,A-1,2027-01-08,2000
+      """)
+
+    stderr = uncoded_warning("Twentieth") + uncoded_warning("Month end")
+    expect run_command(audit_command) == CommandResult { stdout: "{audit_header}\n", stderr }
+  })
+}
+
 test "terms with no old code don't hide the ones after them" with scenarios {
   with_samples(() => {
     audited = run_command(audit_command).stdout

@@ -3,7 +3,8 @@
 import server/scenarios { run_command, write_file }
 import ../main { ledger_command, schedule_command, with_samples }
 import ./files {
-  holidays_of_2027, pay_later, pay_within_month, small_terms, twentieth_terms, write_invoices,
+  holidays_of_2027, pay_earlier, pay_later, pay_within_month, small_terms, twentieth_terms,
+  write_invoices,
 }
 import ./outputs { refused }
 
@@ -31,6 +32,17 @@ test "no payment is made from a list of holidays that could be misread" with sce
     write_file("holidays", "2027-01-01 New Year's Day\r2027-02-26 Closed\r")
     expect run_command(schedule_command) == refused(
       "holidays:1: a line has to end in LF or CR LF, and this has another line break in it"
+    )
+  })
+}
+
+test "ledger refuses a range of holidays, and counts comments in its line number" with scenarios {
+  with_samples(() => {
+    write_file("holidays", "# Ours\n2027-01-01 元日\n2027-02-24 to 2027-02-26 closed\n2027-12-31\n")
+    write_file("terms", twentieth_terms([pay_earlier, "supplier Aoki"]))
+    write_invoices("Aoki,A-1,2027-01-08,1000")
+    expect run_command(ledger_command) == refused(
+      "holidays:3: each holiday needs its own line, and its name can't have a number or a ~"
     )
   })
 }

@@ -2,8 +2,10 @@
 
 import server/scenarios { run_command, write_file }
 import ../main { audit_command, schedule_command, with_samples }
-import ./files { write_invoices, write_split_invoice }
-import ./outputs { audit_header, printed, refused }
+import ./files {
+  hold_back, holidays_of_2027, pay_earlier, twentieth_terms, write_invoices, write_split_invoice,
+}
+import ./outputs { audit_header, printed, refused, schedule_header }
 
 test "rewrite prints a set of terms for each code" with scenarios {
   with_samples(() => {
@@ -50,6 +52,38 @@ test "rewrite can have every set of terms pay later within the month" with scena
   })
 }
 
+test "rewrite puts suppliers of one code together, even if it has lost its leading zero"
+    with scenarios {
+  with_samples(() => {
+    write_file(
+      "codes",
+      """
+        code,bank,supplier
+        30210,East,Endo
+        5130,West,Aoki
+        30210,East,千葉製紙
+        05130,West,Doi
+        """,
+    )
+
+    expect run_command("rewrite codes") == printed("""
+      terms Code 30210
+        close at month end, pay 2 months later on day 10
+        on a bank holiday, pay earlier
+        old code 30210
+        supplier Endo
+        supplier 千葉製紙
+
+      terms Code 05130
+        close on day 5, pay 1 month later at month end
+        on a bank holiday, pay earlier
+        old code 05130
+        supplier Aoki
+        supplier Doi
+      """)
+  })
+}
+
 test "schedule lists each payment" with scenarios {
   with_samples(() => {
     expect run_command(schedule_command) == printed("""
@@ -62,6 +96,35 @@ test "schedule lists each payment" with scenarios {
       "2027-04-30","Endo Foods","33000","1 of 1","2027-05-05","2027-04-15","33000","'E-5"
       2027-05-25,Doi Textiles,110000,1 of 1,2027-05-25,2027-04-30,110000,D-32 / D-33
       2027-07-26,Doi Textiles,64000,1 of 1,2027-07-25,2027-06-30,64000,D-34
+      """)
+  })
+}
+
+test "schedule splits a period's total, and only if it's above the threshold" with scenarios {
+  with_samples(() => {
+    write_file("holidays", holidays_of_2027)
+    write_file("terms", twentieth_terms([
+      pay_earlier,
+      hold_back,
+      "supplier Aoki",
+      "supplier Baba",
+      "supplier Doi",
+    ]))
+
+    write_invoices("""
+      Aoki,A-1,2027-01-25,800000
+      Aoki,A-2,2027-02-05,800000
+      Baba,B-1,2027-02-20,1000000
+      Doi,D-1,2027-02-20,1000002
+      """)
+
+    expect run_command(schedule_command) == printed("""
+      {schedule_header}
+      2027-03-31,Aoki,960000,1 of 2,2027-03-31,2027-02-20,1600000,A-1 / A-2
+      2027-03-31,Baba,1000000,1 of 1,2027-03-31,2027-02-20,1000000,B-1
+      2027-03-31,Doi,600002,1 of 2,2027-03-31,2027-02-20,1000002,D-1
+      2027-05-31,Aoki,640000,2 of 2,2027-05-31,2027-02-20,1600000,A-1 / A-2
+      2027-05-31,Doi,400000,2 of 2,2027-05-31,2027-02-20,1000002,D-1
       """)
   })
 }
@@ -93,6 +156,47 @@ test "audit lists the invoices that the old routine pays wrongly, and no others"
       Month end,due on a bank holiday or a weekend,Doi Textiles,D-34,2027-06-10,64000,2027-07-25,2027-07-26,
       Month end,dated the 31st and missed the month-end closing,Doi Textiles,D-31,2027-03-31,275000,2027-05-25,2027-04-26,
       "Twice a month","in a closing that the old code has no room for","Endo Foods","'E-5","2027-04-09","33000","2027-05-20","2027-04-30",""
+      """)
+  })
+}
+
+test "audit tells a missed closing from a second closing and from a wrong code" with scenarios {
+  with_samples(() => {
+    write_file("holidays", "{holidays_of_2027}2028-01-01\n2028-12-31\n")
+    write_file(
+      "terms",
+      """
+        terms Twice a month
+          close on day 15, pay 1 month later on day 5
+          close at month end, pay 1 month later on day 20
+          on a bank holiday, pay earlier
+          old code 30120
+          supplier Endo
+
+        terms Wrong code
+          close on day 20, pay 1 month later on day 25
+          on a bank holiday, pay later
+          old code 15110
+          supplier Aoki
+
+        {twentieth_terms([pay_earlier, "old code 20130", "supplier Doi"])}
+        """,
+    )
+
+    write_invoices("""
+      Endo,N-1,2027-03-15,1000
+      Endo,N-2,2027-03-30,2000
+      Endo,N-3,2027-03-31,4000
+      Aoki,A-1,2027-01-18,8000
+      Doi,D-1,2028-01-20,16000
+      """)
+
+    expect run_command(audit_command) == printed("""
+      {audit_header}
+      Twice a month,dated the 31st and missed the month-end closing,Endo,N-3,2027-03-31,4000,2027-05-20,2027-04-20,
+      Twice a month,in a closing that the old code has no room for,Endo,N-1,2027-03-15,1000,2027-04-20,2027-04-05,
+      Wrong code,the old code doesn't match the terms,Aoki,A-1,2027-01-18,8000,2027-03-10,2027-02-25,
+      Twentieth,due on a day that February doesn't have,Doi,D-1,2028-01-20,16000,2028-02-30,2028-02-29,
       """)
   })
 }

@@ -2,7 +2,8 @@
 
 import server/scenarios { run_command, write_file }
 import ../main { audit_command, ledger_command, schedule_command, with_samples }
-import ./files { write_invoices, year_end_terms }
+import ./files { holidays_of_2027, pay_earlier, twentieth_terms, write_invoices, year_end_terms }
+import ./outputs { printed, schedule_header }
 
 test "an invoice number can't run as a formula" with scenarios {
   with_samples(() => {
@@ -33,5 +34,29 @@ test "a spreadsheet can't change a name, and still gets the dates and the yen as
       == "'0042,2027-03-31,0,430,430,0,2027-03-31,,'1 / 2"
     expect run_command(audit_command).stdout.lines()[2].replace("\"", "")
       == "'30/30,due on the 30th of a 31-day month,'0042,2,2027-03-02,-70,2027-03-30,2027-03-31,"
+  })
+}
+
+test "a file that a spreadsheet saved is read, and its invoice numbers go back unchanged"
+    with scenarios {
+  with_samples(() => {
+    write_file("holidays", holidays_of_2027)
+    write_file("terms", twentieth_terms([pay_earlier, "supplier Aoki"]))
+    write_file(
+      "invoices",
+      """
+        \u{feff}date,yen,note,invoice,supplier\r
+        2027-03-01,"1,500",pipe,00123,AOKI\r
+        ,,,,\r
+        2027-02-01, 700 ,,=1+1, aoki\r
+
+        """,
+    )
+
+    expect run_command(schedule_command) == printed("""
+      {schedule_header}
+      "2027-03-31","Aoki","700","1 of 1","2027-03-31","2027-02-20","700","'=1+1"
+      "2027-04-30","Aoki","1500","1 of 1","2027-04-30","2027-03-20","1500","'00123"
+      """)
   })
 }
