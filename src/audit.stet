@@ -2,17 +2,19 @@
 
 import time
 import ./accounts { Account }
-import ./bank { Calendar, is_bank_day, shows_bank_day }
+import ./bank { Calendar, is_bank_day }
 import ./findings { Cause, findings, is_due_on, is_same_day, only_one_day_is_due }
 import ./old_routine { OldCode, OldDate, was_answered }
 import ./periods { has_right_step, is_in_period }
-import ./report { Report, day_cell, is_csv_of, relies_on, shows_day }
+import ./report { Report, day_cell, is_csv_of, relies_on, shows_bank_days, shows_day }
 import ./statements { Invoice, Statement, carried_past, unsettled }
-import ./terms { PayDay, Payment, are_agreed_payments }
+import ./terms { PayDays, Payment, are_agreed_payments }
 
 const header: List<Text> = [
   "terms", "cause", "supplier", "invoice", "date", "yen", "old_day", "new_day", "second_part",
 ]
+
+const day_columns: List<Text> = ["new_day", "second_part"]
 
 // Why an invoice is listed.
 type Reason = wrong_day(Cause) | split | carried
@@ -24,8 +26,7 @@ type Entry {
   supplier: Str,
   invoice: Invoice,
   old_day: OldDate,
-  new_day: PayDay?,  // None if no payment settles the invoice.
-  second_part: PayDay?,
+  new_days: PayDays,  // It has neither if no payment settles the invoice.
   reason: Reason?,
 }
 
@@ -47,7 +48,7 @@ pub fn audit(accounts: [Account], calendar: Calendar) -> Report {
 
   // No row shows a payment under the terms on a listed holiday, for either part.
   claim before Report.add_csv(_, _, _, rows) {
-    every cells in rows { shows_bank_days(calendar, cells) }
+    every cells in rows { shows_bank_days(calendar, header, day_columns, cells) }
   }
 
   audited = audit_accounts(accounts, calendar)
@@ -55,7 +56,7 @@ pub fn audit(accounts: [Account], calendar: Calendar) -> Report {
   // Without this step, the claim about holidays needs a long search.
   prove every entries in audited {
     every entry in entries {
-      if entry.cells() returns cells { shows_bank_days(calendar, cells) }
+      if entry.cells() returns cells { shows_bank_days(calendar, header, day_columns, cells) }
     }
   }
 
@@ -236,8 +237,7 @@ fn entry_for(
     supplier: account.supplier,
     invoice,
     old_day,
-    new_day: payments.first().map(payment => payment.day),
-    second_part: payments.get(1).map(payment => payment.day),
+    new_days: PayDays.of(payments),
     reason: if difference is none and payments.size > 1 { :split } else { difference },
   }
 }
@@ -248,16 +248,16 @@ fn report_on(take all: List<List<Entry>>) -> Report {
   // A missing holiday could hide a wrong day, so every invoice counts toward the warning.
   claim every entries in all {
     every entry in entries {
-      (if entry.new_day is some(day) { relies_on(result, day) })
-        and if entry.second_part is some(day) { relies_on(result, day) }
+      (if entry.new_days.first is some(day) { relies_on(result, day) })
+        and if entry.new_days.second is some(day) { relies_on(result, day) }
     }
   }
 
   var report = Report {}
   for entries in all {
     for entry in entries {
-      if entry.new_day is some(day) { report.rely_on(day) }
-      if entry.second_part is some(day) { report.rely_on(day) }
+      if entry.new_days.first is some(day) { report.rely_on(day) }
+      if entry.new_days.second is some(day) { report.rely_on(day) }
     }
   }
 
@@ -313,7 +313,7 @@ fn Entry.cells(self) -> List<Text> {
   claim result.size == header.size and result[2] == @supplier and result[3] == @invoice.number
   claim result[0] == @terms_name and result[4] == time.date_text(@invoice.date)
   claim result[5] == signed_decimal(@invoice.yen)
-  claim shows_day(result[7], @new_day) and shows_day(result[8], @second_part)
+  claim shows_day(result[7], @new_days.first) and shows_day(result[8], @new_days.second)
 
   [
     @terms_name,
@@ -323,8 +323,8 @@ fn Entry.cells(self) -> List<Text> {
     "{@invoice.date}",
     "{@invoice.yen}",
     "{@old_day}",
-    day_cell(@new_day),
-    day_cell(@second_part),
+    day_cell(@new_days.first),
+    day_cell(@new_days.second),
   ]
 }
 
@@ -344,14 +344,8 @@ spec fn is_statement_of(account: Account, calendar: Calendar, statement: Stateme
 }
 
 spec fn is_paid_on_bank_days(entry: Entry, calendar: Calendar) -> Bool {
-  (if entry.new_day is some(day) { is_bank_day(calendar, day.date) })
-    and if entry.second_part is some(day) { is_bank_day(calendar, day.date) }
-}
-
-spec fn shows_bank_days(calendar: Calendar, cells: [Text]) -> Bool {
-  cells.size == header.size
-    and (cells[7] == "" or shows_bank_day(calendar, cells[7]))
-    and (cells[8] == "" or shows_bank_day(calendar, cells[8]))
+  (if entry.new_days.first is some(day) { is_bank_day(calendar, day.date) })
+    and if entry.new_days.second is some(day) { is_bank_day(calendar, day.date) }
 }
 
 // Whether `entries` has each invoice of these statements once, and nothing else.
@@ -377,8 +371,8 @@ spec fn settling(statements: [Statement], at: Int) -> [Payment] {
 spec fn is_settled_by(entry: Entry, account: Account, payments: [Payment]) -> Bool {
   entry.terms_name == account.terms.name
     and entry.supplier == account.supplier
-    and entry.new_day == payments.get(0).map(payment => payment.day)
-    and entry.second_part == payments.get(1).map(payment => payment.day)
+    and entry.new_days.first == payments.get(0).map(payment => payment.day)
+    and entry.new_days.second == payments.get(1).map(payment => payment.day)
     and (entry.reason is none)
       == (payments.size == 1 and is_same_day(entry.old_day, payments[0].day.date))
 }

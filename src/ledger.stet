@@ -2,15 +2,17 @@
 
 import time
 import ./accounts { Account }
-import ./bank { Calendar, is_bank_day, shows_bank_day }
-import ./report { Report, day_cell, is_csv_of, relies_on, shows_day }
+import ./bank { Calendar, is_bank_day }
+import ./report { Report, day_cell, is_csv_of, relies_on, shows_bank_days, shows_day }
 import ./statements { Statement, balance }
-import ./terms { Payment }
+import ./terms { PayDays, Payment }
 
 const header: List<Text> = [
   "supplier", "closes", "brought_forward", "billed", "paid", "carried_forward", "pay_on",
   "second_part", "invoices",
 ]
+
+const day_columns: List<Text> = ["pay_on", "second_part"]
 
 type Row { payments: List<Payment>, cells: List<Text> }
 
@@ -26,7 +28,7 @@ pub fn ledger(accounts: [Account], calendar: Calendar) -> Report {
 
   // No row shows a payment on a listed holiday, for either part.
   claim before Report.add_csv(_, _, _, printed) {
-    every cells in printed { shows_bank_days(calendar, cells) }
+    every cells in printed { shows_bank_days(calendar, header, day_columns, cells) }
   }
 
   rows = all_rows(accounts, calendar)
@@ -45,7 +47,7 @@ fn all_rows(accounts: [Account], calendar: Calendar) -> List<Row> {
   }
 
   claim if succeeds {
-    every row in result { shows_bank_days(calendar, row.cells) }
+    every row in result { shows_bank_days(calendar, header, day_columns, row.cells) }
   }
 
   accounts.flat_map(account => rows_of(account, calendar))
@@ -67,14 +69,14 @@ fn rows_of(account: Account, calendar: Calendar) -> List<Row> {
   }
 
   claim if succeeds {
-    every row in result { shows_bank_days(calendar, row.cells) }
+    every row in result { shows_bank_days(calendar, header, day_columns, row.cells) }
   }
 
   statements = account.statements(calendar)
   proof hidden_closings_change_nothing(statements)
   listed = statements.filter(has_row)
   rows = listed.map(statement => row_for(account.supplier, statement))
-  prove every at, row in rows { shows_bank_days(calendar, row.cells) } by {
+  prove every at, row in rows { shows_bank_days(calendar, header, day_columns, row.cells) } by {
     row_shows_bank_days(calendar, row, account.supplier, listed[at])
   }
 
@@ -93,6 +95,7 @@ fn row_for(supplier: Str, statement: Statement) -> Row {
   claim shows_statement(result, supplier, statement)
 
   payments = statement.payments
+  days = PayDays.of(payments)
   cells: List<Text> = [
     supplier,
     "{statement.period.closes}",
@@ -100,8 +103,8 @@ fn row_for(supplier: Str, statement: Statement) -> Row {
     "{statement.billed()}",
     "{payments.sum(payment => payment.yen)}",
     "{statement.carried_forward()}",
-    day_cell(payments.get(0).map(payment => payment.day)),
-    day_cell(payments.get(1).map(payment => payment.day)),
+    day_cell(days.first),
+    day_cell(days.second),
     statement.invoices.map(invoice => invoice.number).join(" / "),
   ]
 
@@ -128,12 +131,6 @@ spec fn is_balanced(statement: Statement) -> Bool {
       == statement.payments.sum(payment => payment.yen) + statement.carried_forward()
 }
 
-spec fn shows_bank_days(calendar: Calendar, cells: [Text]) -> Bool {
-  cells.size == header.size
-    and (cells[6] == "" or shows_bank_day(calendar, cells[6]))
-    and (cells[7] == "" or shows_bank_day(calendar, cells[7]))
-}
-
 spec fn is_unbroken(all: [Statement]) -> Bool {
   every at, statement in all {
     statement.brought_forward == if at == 0 { 0 } else { all[at - 1].carried_forward() }
@@ -152,5 +149,5 @@ proof fn hidden_closings_change_nothing(all: [Statement]) {
 proof fn row_shows_bank_days(calendar: Calendar, row: Row, supplier: Str, statement: Statement) {
   require shows_statement(row, supplier, statement)
   require every payment in statement.payments { is_bank_day(calendar, payment.day.date) }
-  claim shows_bank_days(calendar, row.cells)
+  claim shows_bank_days(calendar, header, day_columns, row.cells)
 }

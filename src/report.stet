@@ -2,7 +2,7 @@
 
 import csv
 import time { Date }
-import ./bank { Calendar, covers }
+import ./bank { Calendar, covers, shows_bank_day }
 import ./terms { PayDay }
 
 pub data Report {
@@ -90,6 +90,18 @@ pub spec fn is_csv_of(text: [u8], header: [Text], rows: [List<Text>]) -> Bool {
 
 pub spec fn shows_day(cell: [u8], day: PayDay?) -> Bool {
   if day is some(known) { cell == time.date_text(known.date) } else { cell == "" }
+}
+
+// Whether a row has a bank day, or nothing, in each of the columns that are named.
+pub spec fn shows_bank_days(
+  calendar: Calendar,
+  header: [Text],
+  columns: [Text],
+  cells: [Text],
+) -> Bool {
+  cells.size == header.size and every column in columns {
+    header.find(column) is some(at) and (cells[at] == "" or shows_bank_day(calendar, cells[at]))
+  }
 }
 
 // Whether the report would get a warning if the holidays didn't cover this day.

@@ -38,6 +38,16 @@ PayDay is Shown {
   }
 }
 
+// The days on which a total is paid. It has neither if it's carried, and both if it's split.
+pub data PayDays { first: PayDay?, second: PayDay? }
+
+pub fn PayDays.of(payments: [Payment]) -> PayDays {
+  PayDays {
+    first: payments.get(0).map(payment => payment.day),
+    second: payments.get(1).map(payment => payment.day),
+  }
+}
+
 // A fraction of a yen isn't held back, so it goes to the supplier with the first part.
 fn Split.held_back(self, total: Int) -> Int {
   claim result == if total > @above_yen { total * @percent / 100 } else { 0 }
