@@ -4,7 +4,7 @@ import time
 import ./accounts { Account }
 import ./bank { Calendar, is_bank_day }
 import ./report { Report, day_cell, is_csv_of, relies_on, shows_bank_days, shows_day }
-import ./statements { Statement, balance }
+import ./statements { Statement, balance, is_balanced }
 import ./terms { PayDays, Payment }
 
 const header: List<Text> = [
@@ -123,12 +123,6 @@ spec fn shows_statement(row: Row, supplier: Str, statement: Statement) -> Bool {
     and row.cells[5] == signed_decimal(statement.carried_forward())
     and shows_day(row.cells[6], statement.payments.get(0).map(payment => payment.day))
     and shows_day(row.cells[7], statement.payments.get(1).map(payment => payment.day))
-}
-
-spec fn is_balanced(statement: Statement) -> Bool {
-  statement.total == statement.brought_forward + statement.invoices.sum(invoice => invoice.yen)
-    and statement.total
-      == statement.payments.sum(payment => payment.yen) + statement.carried_forward()
 }
 
 spec fn is_unbroken(all: [Statement]) -> Bool {

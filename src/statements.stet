@@ -356,13 +356,17 @@ spec fn is_paid_as_agreed(terms: Terms, calendar: Calendar, statement: Statement
     }
 }
 
-spec fn is_paid_properly(statement: Statement, calendar: Calendar) -> Bool {
+// What's brought forward and billed is either paid or carried forward.
+pub spec fn is_balanced(statement: Statement) -> Bool {
   statement.total == statement.brought_forward + statement.invoices.sum(invoice => invoice.yen)
-    and statement.payments.sum(payment => payment.yen) + statement.carried_forward()
-      == statement.total
-    and every payment in statement.payments {
-      payment.yen > 0
-        and is_bank_day(calendar, payment.day.date)
-        and statement.period.closes <= payment.day.date
-    }
+    and statement.total
+      == statement.payments.sum(payment => payment.yen) + statement.carried_forward()
+}
+
+spec fn is_paid_properly(statement: Statement, calendar: Calendar) -> Bool {
+  is_balanced(statement) and every payment in statement.payments {
+    payment.yen > 0
+      and is_bank_day(calendar, payment.day.date)
+      and statement.period.closes <= payment.day.date
+  }
 }
