@@ -79,7 +79,7 @@ fn pay_day_cause(old_day: OldDate, agreed: Date) -> Cause? {
   }
 
   if old_day.day > last_day { return :no_such_day }
-  if old_day.day == old_routine.month_end { :thirtieth } else { none }
+  if old_day.day == old_routine.last_old_day { :thirtieth } else { none }
 }
 
 fn closing_cause(terms: Terms, code: OldCode, invoice_date: Date, period: Period) -> Cause {

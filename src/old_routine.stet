@@ -9,9 +9,9 @@ pub port Legacy {
 }
 
 // The routine's months all end on this day.
-pub const month_end = 30
+pub const last_old_day = 30
 
-pub type OldDay = Int where 1 <= it <= month_end
+pub type OldDay = Int where 1 <= it <= last_old_day
 pub type OneDigit = Int where 0 <= it <= 9
 
 // Five digits: 20130 closes on the 20th, and pays 1 month later on the 30th.
@@ -33,7 +33,7 @@ pub fn OldCode.parse(text: Str) -> OldCode? {
 }
 
 // The code's 30 may stand for the 30th or for the end of the month.
-pub fn OldCode.closes_on(self, day: Int) -> Bool { @closing_day == min(day, month_end) }
+pub fn OldCode.closes_on(self, day: Int) -> Bool { @closing_day == min(day, last_old_day) }
 
 fn OldCode.number(self) -> Int { @closing_day * 1000 + @months_later * 100 + @pay_day }
 

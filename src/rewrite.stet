@@ -34,5 +34,5 @@ pub fn terms_of(code: OldCode, shift: Shift) -> Terms? {
 }
 
 fn meaning(day: OldDay) -> DayOfMonth {
-  if day == old_routine.month_end { periods.month_end } else { day }
+  if day == old_routine.last_old_day { periods.month_end } else { day }
 }

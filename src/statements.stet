@@ -97,7 +97,7 @@ pub fn statements(terms: Terms, calendar: Calendar, invoices: [Invoice]) -> List
 
     // They end at the last date that's done.
     invariant every statement in all { at > 0 and statement.period.closes <= dates[at - 1] }
-    invariant paid_in(all) + balance(all) == dates[..at].sum(done => billed_at(batches, done))
+    invariant paid_in(all) + balance(all) == dates[..at].sum(done => yen_in_batch(batches, done))
     invariant every statement in all {
       statement.invoices.is_empty() or has_batch(batches, statement)
     }
@@ -210,12 +210,12 @@ fn by_closing_date(closings: Closings, invoices: [Invoice]) -> Map<Date, Batch> 
   }
 
   claim if succeeds {
-    billed(result.entry_list()) == invoices.sum(invoice => invoice.yen)
+    yen_in_batches(result.entry_list()) == invoices.sum(invoice => invoice.yen)
   }
 
   var batches = Map<Date, Batch>()
   for at, invoice in invoices {
-    invariant billed(batches.entry_list()) == invoices[..at].sum(done => done.yen)
+    invariant yen_in_batches(batches.entry_list()) == invoices[..at].sum(done => done.yen)
     invariant every closes, batch in batches {
       batch.period.closes == closes
         and has_right_step(closings, batch.period)
@@ -244,7 +244,7 @@ fn closing_dates(batches: Map<Date, Batch>) -> List<Date> {
     every j in 0..i { result[j] < result[i] }
   }
 
-  claim result.sum(closes => billed_at(batches, closes)) == billed(batches.entry_list())
+  claim result.sum(closes => yen_in_batch(batches, closes)) == yen_in_batches(batches.entry_list())
 
   dates = batches.keys().sorted()
   prove every i in 0..dates.size {
@@ -253,7 +253,8 @@ fn closing_dates(batches: Map<Date, Batch>) -> List<Date> {
     }
   }
 
-  prove batches.keys().sum(closes => billed_at(batches, closes)) == billed(batches.entry_list())
+  prove batches.keys().sum(closes => yen_in_batch(batches, closes))
+    == yen_in_batches(batches.entry_list())
   dates
 }
 
@@ -272,11 +273,11 @@ spec fn dated_in(closings: Closings, closes: Date, invoices: [Invoice]) -> [Invo
   invoices.filter(invoice => is_in_period(closings, invoice.date, closes))
 }
 
-spec fn billed(batches: [MapEntry<Date, Batch>]) -> Int {
+spec fn yen_in_batches(batches: [MapEntry<Date, Batch>]) -> Int {
   batches.sum(entry => entry.value.invoices.sum(invoice => invoice.yen))
 }
 
-spec fn billed_at(batches: Map<Date, Batch>, closes: Date) -> Int {
+spec fn yen_in_batch(batches: Map<Date, Batch>, closes: Date) -> Int {
   if batches.get(closes) is some(batch) { batch.invoices.sum(invoice => invoice.yen) } else { 0 }
 }
 
