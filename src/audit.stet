@@ -9,6 +9,7 @@ import ./periods { has_right_step, is_in_period }
 import ./report { Report, day_cell, is_csv_of, relies_on, shows_bank_days, shows_day }
 import ./statements { Invoice, Statement, carried_past, unsettled }
 import ./terms { PayDays, Payment, are_agreed_payments }
+import ./uncoded_terms { left_out_terms, uncoded_warning }
 
 const header: List<Text> = [
   "terms", "cause", "supplier", "invoice", "date", "yen", "old_day", "new_day", "second_part",
@@ -61,38 +62,6 @@ pub fn audit(accounts: [Account], calendar: Calendar) -> Report {
   }
 
   Report { ..report_on(audited), other_warnings: left_out_terms(accounts).map(uncoded_warning) }
-}
-
-// Returns the names of the terms whose invoices aren't audited, in the order of the accounts.
-fn left_out_terms(accounts: [Account]) -> List<Text> {
-  // An invoice that isn't audited has its terms named.
-  claim every account in accounts {
-    if is_left_out(account) { result.has(account.terms.name) }
-  }
-
-  // No name is needless, or comes twice.
-  claim every name in result {
-    any account in accounts { is_left_out(account) and account.terms.name == name }
-  }
-
-  claim result.all_distinct(name => name)
-
-  var names = Set<Text>()
-  for at, account in accounts {
-    invariant every done in accounts[..at] {
-      if is_left_out(done) { names.has(done.terms.name) }
-    }
-
-    if account.terms.old_code is none and not account.invoices.is_empty() {
-      names.add(account.terms.name)
-    }
-  }
-
-  names.keys()
-}
-
-fn uncoded_warning(terms_name: Str) -> Text {
-  "{terms_name} has no old code, so its invoices aren't audited"
 }
 
 // Returns a list for each account.
@@ -326,10 +295,6 @@ fn Entry.cells(self) -> List<Text> {
     day_cell(@new_days.first),
     day_cell(@new_days.second),
   ]
-}
-
-spec fn is_left_out(account: Account) -> Bool {
-  account.terms.old_code is none and account.invoices.size > 0
 }
 
 spec fn is_statement_of(account: Account, calendar: Calendar, statement: Statement) -> Bool {
