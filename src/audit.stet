@@ -2,14 +2,11 @@
 
 import time
 import ./accounts { Account }
-import ./bank { Calendar, is_bank_day }
-import ./findings { Cause, findings, is_due_on, is_same_day, only_one_day_is_due }
-import ./old_routine { OldCode, OldDate, was_answered }
-import ./periods { has_right_step, is_in_period }
+import ./bank { Calendar }
+import ./old_routine { was_answered }
 import ./report { Report, day_cell, is_csv_of, relies_on, shows_bank_days, shows_day }
-import ./statements { Invoice, Statement, carried_past, unsettled }
-import ./terms { PayDays, Payment, are_agreed_payments }
 import ./uncoded_terms { left_out_terms, uncoded_warning }
+import ./verdicts { Reason, Verdict, check_account, is_audit_of, is_paid_on_bank_days }
 
 const header: List<Text> = [
   "terms", "cause", "supplier", "invoice", "date", "yen", "old_day", "new_day", "second_part",
@@ -17,28 +14,14 @@ const header: List<Text> = [
 
 const day_columns: List<Text> = ["new_day", "second_part"]
 
-// Why an invoice is listed.
-type Reason = wrong_day(Cause) | split | carried
-
-// An invoice, with the days on which the old routine and its terms pay it. If they agree, it has no
-// reason.
-type Entry {
-  terms_name: Str,
-  supplier: Str,
-  invoice: Invoice,
-  old_day: OldDate,
-  new_days: PayDays,  // It has neither if no payment settles the invoice.
-  reason: Reason?,
-}
-
 pub fn audit(accounts: [Account], calendar: Calendar) -> Report {
   // It reports on these accounts, and on all that was found in them.
   claim if succeeds {
     last audit_accounts(given, holidays) returned all
       and given == accounts
       and holidays == calendar
-      and last report_on(entries) returned report
-      and entries == all
+      and last report_on(reported) returned report
+      and reported == all
       and result == Report { ..report, other_warnings: result.other_warnings }
   }
 
@@ -55,9 +38,9 @@ pub fn audit(accounts: [Account], calendar: Calendar) -> Report {
   audited = audit_accounts(accounts, calendar)
 
   // Without this step, the claim about holidays needs a long search.
-  prove every entries in audited {
-    every entry in entries {
-      if entry.cells() returns cells { shows_bank_days(calendar, header, day_columns, cells) }
+  prove every verdicts in audited {
+    every verdict in verdicts {
+      if cells_of(verdict) returns cells { shows_bank_days(calendar, header, day_columns, cells) }
     }
   }
 
@@ -65,7 +48,7 @@ pub fn audit(accounts: [Account], calendar: Calendar) -> Report {
 }
 
 // Returns a list for each account.
-fn audit_accounts(accounts: [Account], calendar: Calendar) -> List<List<Entry>> {
+fn audit_accounts(accounts: [Account], calendar: Calendar) -> List<List<Verdict>> {
   from accounts
 
   // Every supplier with an old code is audited, whatever comes before it, and no other is.
@@ -84,260 +67,90 @@ fn audit_accounts(accounts: [Account], calendar: Calendar) -> List<List<Entry>> 
   claim if succeeds {
     every at, account in accounts {
       if account.terms.old_code is some(code) {
-        every entry in result[at] { was_answered(code, entry.invoice.date, entry.old_day) }
+        every verdict in result[at] { was_answered(code, verdict.invoice.date, verdict.old_day) }
       }
     }
   }
 
   // The new days are bank days.
   claim if succeeds {
-    every entries in result {
-      every entry in entries { is_paid_on_bank_days(entry, calendar) }
+    every verdicts in result {
+      every verdict in verdicts { is_paid_on_bank_days(verdict, calendar) }
     }
   }
 
-  accounts.map(account => audit_account(account, calendar))
+  accounts.map(account => check_account(account, calendar))
 }
 
-fn audit_account(account: Account, calendar: Calendar) -> List<Entry> {
-  from account
-  claim if succeeds {
-    if account.terms.old_code is none {
-      result.size == 0
-    } else {
-      account.statements(calendar) returns statements and is_audit_of(result, account, statements)
-    }
-  }
-
-  claim if succeeds and account.terms.old_code is some(code) {
-    every entry in result { was_answered(code, entry.invoice.date, entry.old_day) }
-  }
-
-  claim if succeeds {
-    every entry in result { is_paid_on_bank_days(entry, calendar) }
-  }
-
-  code = account.terms.old_code else return []  // The old routine never paid this supplier.
-  statements = account.statements(calendar)
-  var entries = List<Entry>()
-  for at, statement in statements {
-    invariant entries.map(entry => entry.invoice) + carried_past(statements[..at])
-      == statements[..at].flat_map(done => done.invoices)
-    invariant every entry in entries { is_entry_of(entry, account, statements) }
-    invariant every invoice in carried_past(statements[..at]) {
-      any own, earlier in statements {
-        earlier.invoices.has(invoice) and settling(statements, own) == settling(statements, at)
-      }
-    }
-
-    if not statement.pays() { continue }
-    entries.append(audit_carried(account, code, unsettled(statements[..at]), statement.payments))
-    entries.append(audit_statement(account, code, calendar, statement))
-  }
-
-  entries.append(audit_carried(account, code, unsettled(statements), []))
-  entries
-}
-
-// `payments` are those of the later closing that settles these invoices, if one does.
-fn audit_carried(
-  account: Account,
-  code: OldCode,
-  invoices: [Invoice],
-  payments: [Payment],
-) -> List<Entry> {
-  from account
-  claim result.map(entry => entry.invoice) == invoices
-  claim every entry in result {
-    invoices.has(entry.invoice) and is_settled_by(entry, account, payments)
-  }
-
-  claim every entry in result { was_answered(code, entry.invoice.date, entry.old_day) }
-
-  if invoices.is_empty() { return [] }  // This saves a call into the routine's sandbox.
-  old_days = old_routine.due_dates(code, invoices.map(invoice => invoice.date))
-  List.filled_by(invoices.size, at => {
-    agrees = payments.first() is some(first) and old_days[at].equals(first.day.date)
-    entry_for(account, invoices[at], old_days[at], payments, if agrees { none } else { :carried })
-  })
-}
-
-fn audit_statement(
-  account: Account,
-  code: OldCode,
-  calendar: Calendar,
-  statement: Statement,
-) -> List<Entry> {
-  from account
-  proved require is_statement_of(account, calendar, statement)
-
-  claim result.map(entry => entry.invoice) == statement.invoices
-  claim every entry in result { is_settled_by(entry, account, statement.payments) }
-  claim every entry in result { was_answered(code, entry.invoice.date, entry.old_day) }
-
-  dates = statement.invoices.map(invoice => invoice.date)
-  found = findings(account.terms, code, calendar, dates) catch _ {
-    panic("the statement has these pay days")
-  }
-
-  spec first_day = statement.payments[0].day
-  prove every finding in found { finding.new_day == first_day } by {
-    only_one_day_is_due(account.terms, calendar, finding.invoice_date, finding.new_day, first_day)
-  }
-
-  List.filled_by(found.size, at => {
-    difference = found[at].cause.map(cause => Reason.wrong_day(cause))
-    entry_for(account, statement.invoices[at], found[at].old_day, statement.payments, difference)
-  })
-}
-
-// `difference` is none if the first of the payments is on the old day.
-fn entry_for(
-  account: Account,
-  invoice: Invoice,
-  old_day: OldDate,
-  payments: [Payment],
-  difference: Reason?,
-) -> Entry {
-  from account
-
-  Entry {
-    terms_name: account.terms.name,
-    supplier: account.supplier,
-    invoice,
-    old_day,
-    new_days: PayDays.of(payments),
-    reason: if difference is none and payments.size > 1 { :split } else { difference },
-  }
-}
-
-fn report_on(take all: List<List<Entry>>) -> Report {
-  claim is_csv_of(result.text, header, wrong_entries(all).map(entry => entry.cells()))
+fn report_on(take all: List<List<Verdict>>) -> Report {
+  claim is_csv_of(result.text, header, wrong_verdicts(all).map(verdict => cells_of(verdict)))
 
   // A missing holiday could hide a wrong day, so every invoice counts toward the warning.
-  claim every entries in all {
-    every entry in entries {
-      (if entry.new_days.first is some(day) { relies_on(result, day) })
-        and if entry.new_days.second is some(day) { relies_on(result, day) }
+  claim every verdicts in all {
+    every verdict in verdicts {
+      (if verdict.new_days.first is some(day) { relies_on(result, day) })
+        and if verdict.new_days.second is some(day) { relies_on(result, day) }
     }
   }
 
   var report = Report {}
-  for entries in all {
-    for entry in entries {
-      if entry.new_days.first is some(day) { report.rely_on(day) }
-      if entry.new_days.second is some(day) { report.rely_on(day) }
+  for verdicts in all {
+    for verdict in verdicts {
+      if verdict.new_days.first is some(day) { report.rely_on(day) }
+      if verdict.new_days.second is some(day) { report.rely_on(day) }
     }
   }
 
-  rows = wrong_entries(all).map(entry => entry.cells())
+  rows = wrong_verdicts(all).map(verdict => cells_of(verdict))
   report.add_csv(header, ["terms", "supplier", "invoice"], rows)
   report
 }
 
 // Returns them by terms, in the order that those first appear, and then by cause.
-fn wrong_entries(take all: List<List<Entry>>) -> List<Entry> {
+fn wrong_verdicts(take all: List<List<Verdict>>) -> List<Verdict> {
   // An invoice is listed, once, if its day differs or its total is split.
   claim is_permutation(
     result,
-    all.flat_map(entries => entries.filter(entry => entry.reason is not none)),
+    all.flat_map(verdicts => verdicts.filter(verdict => verdict.reason is not none)),
   )
 
-  var wrong = all.flat_map(entries => entries.filter(entry => entry.reason is not none))
+  var wrong = all.flat_map(verdicts => verdicts.filter(verdict => verdict.reason is not none))
   var positions = Map<Text, Int>()
-  for entry in wrong {
-    _ = positions.get_or_insert(entry.terms_name, positions.size)
+  for verdict in wrong {
+    _ = positions.get_or_insert(verdict.terms_name, positions.size)
   }
 
   wrong.sort_by(
-    entry => (
-      positions.get(entry.terms_name) else panic("it was just added"),
-      entry.listed_reason().rank(),
+    verdict => (
+      positions.get(verdict.terms_name) else panic("it was just added"),
+      listed_reason(verdict).rank(),
     )
   )
   wrong
 }
 
-fn Reason.rank(self) -> Int {
-  match self {
-    :wrong_day(cause) => Int(cause)
-    :split => Cause.all.size
-    :carried => Cause.all.size + 1
-  }
+fn listed_reason(verdict: Verdict) -> Reason {
+  verdict.reason else panic("only a verdict with a reason is listed")
 }
 
-fn Reason.description(self) -> Text {
-  match self {
-    :wrong_day(cause) => cause.description
-    :split => "paid at once though the total is split"
-    :carried => "carried forward to a later closing"
-  }
-}
-
-fn Entry.listed_reason(self) -> Reason {
-  @reason else panic("only an entry with a reason is listed")
-}
-
-fn Entry.cells(self) -> List<Text> {
-  claim result.size == header.size and result[2] == @supplier and result[3] == @invoice.number
-  claim result[0] == @terms_name and result[4] == time.date_text(@invoice.date)
-  claim result[5] == signed_decimal(@invoice.yen)
-  claim shows_day(result[7], @new_days.first) and shows_day(result[8], @new_days.second)
+fn cells_of(verdict: Verdict) -> List<Text> {
+  claim result.size == header.size
+    and result[2] == verdict.supplier
+    and result[3] == verdict.invoice.number
+  claim result[0] == verdict.terms_name and result[4] == time.date_text(verdict.invoice.date)
+  claim result[5] == signed_decimal(verdict.invoice.yen)
+  claim shows_day(result[7], verdict.new_days.first)
+    and shows_day(result[8], verdict.new_days.second)
 
   [
-    @terms_name,
-    @listed_reason().description(),
-    @supplier,
-    @invoice.number,
-    "{@invoice.date}",
-    "{@invoice.yen}",
-    "{@old_day}",
-    day_cell(@new_days.first),
-    day_cell(@new_days.second),
+    verdict.terms_name,
+    listed_reason(verdict).description(),
+    verdict.supplier,
+    verdict.invoice.number,
+    "{verdict.invoice.date}",
+    "{verdict.invoice.yen}",
+    "{verdict.old_day}",
+    day_cell(verdict.new_days.first),
+    day_cell(verdict.new_days.second),
   ]
-}
-
-spec fn is_statement_of(account: Account, calendar: Calendar, statement: Statement) -> Bool {
-  statement.pays()
-    and has_right_step(account.terms.closings, statement.period)
-    and are_agreed_payments(
-      account.terms, calendar, statement.period, statement.total, statement.payments,
-    )
-    and every invoice in statement.invoices {
-      is_in_period(account.terms.closings, invoice.date, statement.period.closes)
-    }
-}
-
-spec fn is_paid_on_bank_days(entry: Entry, calendar: Calendar) -> Bool {
-  (if entry.new_days.first is some(day) { is_bank_day(calendar, day.date) })
-    and if entry.new_days.second is some(day) { is_bank_day(calendar, day.date) }
-}
-
-// Whether `entries` has each invoice of these statements once, and nothing else.
-spec fn is_audit_of(entries: [Entry], account: Account, statements: [Statement]) -> Bool {
-  entries.map(entry => entry.invoice) == statements.flat_map(statement => statement.invoices)
-    and every entry in entries { is_entry_of(entry, account, statements) }
-}
-
-spec fn is_entry_of(entry: Entry, account: Account, statements: [Statement]) -> Bool {
-  any at, statement in statements {
-    statement.invoices.has(entry.invoice)
-      and is_settled_by(entry, account, settling(statements, at))
-  }
-}
-
-// The payments of the first statement that has any, from `at` on.
-spec fn settling(statements: [Statement], at: Int) -> [Payment] {
-  if not 0 <= at < statements.size { return [] }
-  if statements[at].pays() { statements[at].payments } else { settling(statements, at + 1) }
-}
-
-// The new days are those of these payments, which the schedule has too.
-spec fn is_settled_by(entry: Entry, account: Account, payments: [Payment]) -> Bool {
-  entry.terms_name == account.terms.name
-    and entry.supplier == account.supplier
-    and entry.new_days.first == payments.get(0).map(payment => payment.day)
-    and entry.new_days.second == payments.get(1).map(payment => payment.day)
-    and (entry.reason is none)
-      == (payments.size == 1 and is_same_day(entry.old_day, payments[0].day.date))
 }
