@@ -40,21 +40,7 @@ pub fn Reason.description(self) -> Text {
 // Returns a verdict for each invoice, or for none if the terms have no old code.
 pub fn check_account(account: Account, calendar: Calendar) -> List<Verdict> {
   from account
-  claim if succeeds {
-    if account.terms.old_code is none {
-      result.size == 0
-    } else {
-      account.statements(calendar) returns statements and is_audit_of(result, account, statements)
-    }
-  }
-
-  claim if succeeds and account.terms.old_code is some(code) {
-    every verdict in result { was_answered(code, verdict.invoice.date, verdict.old_day) }
-  }
-
-  claim if succeeds {
-    every verdict in result { is_paid_on_bank_days(verdict, calendar) }
-  }
+  claim if succeeds { is_check_of(result, account, calendar) }
 
   code = account.terms.old_code else return []  // The routine can't be asked without one.
   statements = account.statements(calendar)
@@ -150,6 +136,21 @@ fn verdict_for(
   }
 }
 
+// Whether these are the verdicts for an account. The old days are the routine's own answers, and
+// the new days are bank days.
+pub spec fn is_check_of(verdicts: [Verdict], account: Account, calendar: Calendar) -> Bool {
+  if account.terms.old_code is some(code) {
+    account.statements(calendar) returns statements
+      and is_audit_of(verdicts, account, statements)
+      and every verdict in verdicts {
+        was_answered(code, verdict.invoice.date, verdict.old_day)
+          and is_paid_on_bank_days(verdict, calendar)
+      }
+  } else {
+    verdicts.size == 0
+  }
+}
+
 spec fn is_statement_of(account: Account, calendar: Calendar, statement: Statement) -> Bool {
   statement.pays()
     and has_right_step(account.terms.closings, statement.period)
@@ -161,13 +162,13 @@ spec fn is_statement_of(account: Account, calendar: Calendar, statement: Stateme
     }
 }
 
-pub spec fn is_paid_on_bank_days(verdict: Verdict, calendar: Calendar) -> Bool {
+spec fn is_paid_on_bank_days(verdict: Verdict, calendar: Calendar) -> Bool {
   (if verdict.new_days.first is some(day) { is_bank_day(calendar, day.date) })
     and if verdict.new_days.second is some(day) { is_bank_day(calendar, day.date) }
 }
 
 // Whether `verdicts` has each invoice of these statements once, and nothing else.
-pub spec fn is_audit_of(verdicts: [Verdict], account: Account, statements: [Statement]) -> Bool {
+spec fn is_audit_of(verdicts: [Verdict], account: Account, statements: [Statement]) -> Bool {
   verdicts.map(verdict => verdict.invoice) == statements.flat_map(statement => statement.invoices)
     and every verdict in verdicts { is_verdict_of(verdict, account, statements) }
 }
