@@ -4,6 +4,8 @@ import time
 import unicode
 import ./bank { Calendar }
 import ./input { Mistake, Record, cell, is_blank, records }
+import ./input/repeats { note_once }
+import ./input/values
 import ./periods { OutOfCalendar }
 import ./report { Refusal }
 import ./statements { Invoice, Statement, TotalTooLarge }
@@ -113,9 +115,9 @@ fn read_invoices(text: Str, suppliers: [Str]) -> List<List<Invoice>> {
       else fail Mistake { message: "no terms have the supplier \"{cells[0]}\"" }
     prove every other, supplier in suppliers { is_from(supplier, text, current) == (other == at) }
 
-    number = input.name(cells[1])
-    input.note_once(edit number_lines[at], number, line)
-    invoice = Invoice { number, date: input.date(cells[2]), yen: input.yen(cells[3]) }
+    number = values.name(cells[1])
+    note_once(edit number_lines[at], number, line)
+    invoice = Invoice { number, date: values.date(cells[2]), yen: values.yen(cells[3]) }
     prove invoice_in(text, current) == invoice
     invoices[at].push(invoice)
   })

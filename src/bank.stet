@@ -3,6 +3,7 @@
 import time { Date }
 import unicode
 import ./input { Mistake }
+import ./input/values
 import ./periods { OutOfCalendar, month_end, month_number }
 
 // The bank is closed on these holidays, and on Saturdays and Sundays.
@@ -50,7 +51,7 @@ fn parse_holiday(line: Str) -> Date {
   }
 
   (written, _) = unicode.split_prefix_where(line, char => not char.is_space() and char != ',')
-  date = input.date(written)
+  date = values.date(written)
 
   // More days, as in "to 2027-02-26" or "～二十六日", would be lost in the name.
   if may_mean_more_days(line[written.size..]) {

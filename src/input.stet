@@ -1,7 +1,6 @@
 // What the readers of the input files have in common.
 
 import csv
-import time { Date }
 import unicode
 
 pub data BadLine { line: Int, message: Text }
@@ -139,68 +138,4 @@ pub spec fn cell(text: Str, record: Record, column: Str) -> Str {
   written = record.get(at) else return ""
   if written.size > Size.max_items() { return "" }  // No real cell is that long.
   unicode.trim(written.utf8() else "")
-}
-
-pub fn date(text: Str) -> Date {
-  Date.parse(text) else fail Mistake { message: "\"{text}\" isn't a date like 2027-01-31" }
-}
-
-pub fn name(text: Str) -> Text {
-  trimmed = unicode.trim(text)
-  if trimmed.is_empty() { fail Mistake { message: "a name is missing" } }
-  if trimmed.chars.any(char => char.is_unsafe_to_print()) {
-    fail Mistake { message: "a name can't have a tab, a line break or another control character" }
-  }
-
-  trimmed
-}
-
-// Notes the line that a name is on, and fails if an earlier line had it.
-pub fn note_once(edit lines: Map<Text, Int>, given: Str, line: Int) {
-  first = lines.get_or_insert(as_read(given), line)
-  if first != line {
-    fail Mistake { message: "\"{given}\" is already on line {first}" }
-  }
-}
-
-// How a name reads, whatever its case, its width, its dashes and any invisible characters.
-// It starts from the key that finds a supplier's account, so names that share that key are repeats.
-fn as_read(given: Str) -> Text {
-  key = unicode.name_key(given)
-  if key.is_ascii() { return key }
-
-  var visible = ""
-  for char in key.chars {
-    if not unicode.is_default_ignorable(char) { visible.push_char(char) }
-  }
-
-  // The dashes come after NFKC, which turns their other widths and forms into these.
-  var plain = ""
-  for char in unicode.nfkc(visible).chars {
-    plain.push_char(if char is '\u{2010}'..='\u{2015}' | '\u{2212}' { '-' } else { char })
-  }
-
-  unicode.name_key(plain)
-}
-
-// Reads whole yen, such as -500 or 1,200,000. Commas have to be in the right places, since
-// 1,20 is more likely a slip than 120.
-pub fn yen(text: Str) -> Int {
-  if text.replace(",", "").to_int() is some(amount)
-      and (not text.has(',') or text == amount.with_commas()) {
-    return amount
-  }
-
-  fail Mistake { message: "\"{text}\" isn't a whole number of yen" }
-}
-
-expect name("\u{3000}青木 鉄鋼 ") == "青木 鉄鋼"
-expect yen("1,200,000") == 1_200_000 and yen("1200000") == 1_200_000 and yen("-1,500") == -1500
-
-test "a name is one visible line" {
-  expect name(each("", " ", "a\nb", "a\tb")) fails Mistake { .. }
-}
-
-test "an amount is whole yen" {
-  expect yen(each("", "1.5", "1,20", ",120", "1e3", "9223372036854775808")) fails Mistake { .. }
 }

@@ -2,6 +2,8 @@
 
 import ./bank { Shift }
 import ./input { Mistake }
+import ./input/repeats { note_once }
+import ./input/values
 import ./old_routine { OldCode, OldDay }
 import ./periods { Closing, DayOfMonth }
 import ./steps
@@ -11,8 +13,8 @@ import ./terms { Terms }
 pub fn rewrite(text: Str, shift: Shift) -> List<Terms> {
   var by_code = Map<OldCode, Terms>(), supplier_lines = Map<Text, Int>()
   input.each_row(text, ["supplier", "code"], (_, line, cells) => {
-    supplier = input.name(cells[0])
-    input.note_once(edit supplier_lines, supplier, line)
+    supplier = values.name(cells[0])
+    note_once(edit supplier_lines, supplier, line)
     code = steps.parse_old_code(cells[1])
     terms = terms_of(code, shift) else fail Mistake { message: "{code} would pay before it closes" }
     by_code.get_or_insert(code, terms).suppliers.push(supplier)

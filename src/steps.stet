@@ -3,6 +3,7 @@
 import unicode
 import ./bank { Shift }
 import ./input { Mistake }
+import ./input/values
 import ./old_routine { OldCode }
 import ./periods { Closing, DayOfMonth, month_end }
 import ./terms { ExtraMonths, Minimum, Percent, Split, Threshold, Wait, WaitLimit }
@@ -67,8 +68,8 @@ pub fn Step.parse(line: Str) -> Step {
   trimmed = unicode.trim(line)
   spaced = trimmed.replace("\t", " ").replace("\u{3000}", " ")  // U+3000 is the Japanese space.
   (keyword, _) = spaced.cut(' ')
-  if keyword == "terms" { return :begin(input.name(trimmed.trim_prefix(keyword))) }
-  if keyword == "supplier" { return :supplier(input.name(trimmed.trim_prefix(keyword))) }
+  if keyword == "terms" { return :begin(values.name(trimmed.trim_prefix(keyword))) }
+  if keyword == "supplier" { return :supplier(values.name(trimmed.trim_prefix(keyword))) }
 
   words = spaced.words().map(word => word.trim_suffix(","))
   match words {
@@ -136,7 +137,7 @@ fn parse_months(digits: Str) -> ExtraMonths {
 
 fn parse_split(yen: Str, percent: Str, months: Str) -> Split {
   Split {
-    above_yen: Threshold.of(input.yen(yen))
+    above_yen: Threshold.of(values.yen(yen))
       else fail Mistake { message: "the amount can't be negative" },
     percent: parse_percent(percent) else fail Mistake { message: "hold back from 1% to 99%" },
     extra_months: parse_months(months),
@@ -150,7 +151,7 @@ fn parse_percent(text: Str) -> Percent? {
 
 fn parse_wait(yen: Str, count: Str) -> Wait {
   Wait {
-    under_yen: Minimum.of(input.yen(yen))
+    under_yen: Minimum.of(values.yen(yen))
       else fail Mistake { message: "the amount has to be at least 1 yen" },
     closings: parse_wait_limit(count) else fail Mistake { message: "wait from 1 to 12 closings" },
   }

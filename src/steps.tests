@@ -22,7 +22,7 @@ test "each step is read" {
 
 test "a step reads back as it's printed" (step: Step) {
   if step is :begin(name) | :supplier(name) {
-    if (input.name(name) catch _ { "no name" }) != name { return }
+    if (values.name(name) catch _ { "no name" }) != name { return }
   }
 
   expect Step.parse("{step}") == step

@@ -2,6 +2,7 @@
 
 import ./bank { Shift }
 import ./input { BadLine, Mistake }
+import ./input/repeats { note_once }
 import ./old_routine { OldCode }
 import ./periods { Closing }
 import ./steps { Step }
@@ -24,9 +25,9 @@ pub fn parse(text: Str) -> List<Terms> {
   var drafts = List<Draft>(), terms_lines = Map<Text, Int>(), supplier_lines = Map<Text, Int>()
   input.each_line(text, (line, words) => {
     step = Step.parse(words)
-    if step is :supplier(name) { input.note_once(edit supplier_lines, name, line) }
+    if step is :supplier(name) { note_once(edit supplier_lines, name, line) }
     if step is :begin(name) {
-      input.note_once(edit terms_lines, name, line)
+      note_once(edit terms_lines, name, line)
       drafts.push(Draft { line, name })
     } else {
       if drafts.is_empty() {
