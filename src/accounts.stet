@@ -3,7 +3,8 @@
 import time
 import unicode
 import ./bank { Calendar }
-import ./input { Mistake, Record, cell, is_blank, records }
+import ./input/csv_rows { Record, cell, each_row, is_blank, records }
+import ./input/mistakes { Mistake }
 import ./input/repeats { note_once }
 import ./input/values
 import ./periods { OutOfCalendar }
@@ -96,7 +97,7 @@ fn read_invoices(text: Str, suppliers: [Str]) -> List<List<Invoice>> {
 
   // An invoice that's listed twice would be paid twice. Each supplier has its own numbers.
   var number_lines = List.filled(suppliers.size, Map<Text, Int>())
-  input.each_row(text, ["supplier", "invoice", "date", "yen"], (index, line, cells) => {
+  each_row(text, ["supplier", "invoice", "date", "yen"], (index, line, cells) => {
     invariant invoices.size == suppliers.size
     invariant every at, supplier in suppliers {
       invoices[at] == billed_by(supplier, text, records(text)[..index])

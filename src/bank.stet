@@ -2,7 +2,8 @@
 
 import time { Date }
 import unicode
-import ./input { Mistake }
+import ./input/lines { each_line }
+import ./input/mistakes { Mistake }
 import ./input/values
 import ./periods { OutOfCalendar, month_end, month_number }
 
@@ -30,7 +31,7 @@ pub fn Calendar.parse(text: Str) -> Calendar {
   }
 
   var holidays = Set<Date>()
-  input.each_line(text, (number, line) => {
+  each_line(text, (number, line) => {
     invariant every done in text.lines()[..number - 1] {
       every date: Date {
         if is_listed_on(unicode.trim(done), date) { holidays.has(date) }

@@ -1,4 +1,5 @@
 import ./helpers { day }
+import ./input/mistakes { BadLine }
 
 // The bank is closed from Thursday, December 31 to Sunday, January 3.
 fn new_year() -> Calendar {
@@ -74,7 +75,7 @@ test "any space may come between a holiday and its name" {
 test "a holiday that isn't a date is refused" {
   expect Calendar.parse(
     "2027-01-01\n{each("2027-02-30", "2027/1/1", "2027-01-011")}"
-  ) fails input.BadLine { line: 2, .. }
+  ) fails BadLine { line: 2, .. }
 }
 
 test "a line that may mean several holidays is refused, so that none is lost" {
@@ -88,7 +89,7 @@ test "a line that may mean several holidays is refused, so that none is lost" {
     "2029-01-01 正月三が日",
     "2027-02-24 ～金曜",
   )
-  expect Calendar.parse("2027-01-01\n{line}") fails input.BadLine { line: 2, .. }
+  expect Calendar.parse("2027-01-01\n{line}") fails BadLine { line: 2, .. }
 }
 
 type LastDay = Int where 2 <= it <= 31
@@ -116,11 +117,11 @@ test "a line that gives a last day is refused, however its number is written" (
   last: LastDay,
   writing: Writing,
 ) {
-  expect Calendar.parse("2027-01-01 {written(last, writing)}日まで") fails input.BadLine { .. }
+  expect Calendar.parse("2027-01-01 {written(last, writing)}日まで") fails BadLine { .. }
 }
 
 test "a line with the sign for a range is refused" {
-  expect Calendar.parse("2027-02-24 {each("~", "～", "〜")} Friday") fails input.BadLine { .. }
+  expect Calendar.parse("2027-02-24 {each("~", "～", "〜")} Friday") fails BadLine { .. }
 }
 
 test "the name of every Japanese bank holiday is accepted" {
@@ -137,7 +138,7 @@ test "the name of every Japanese bank holiday is accepted" {
 test "a holiday can't hide behind a line ending that isn't read as one" {
   first = each("2027-02-24 Closed", "2027-02-24", "# Ours")
   ending = each("\r", "\u{b}", "\u{c}", "\u{85}", "\u{2028}", "\u{2029}")
-  expect Calendar.parse("{first}{ending}2027-02-26 Closed") fails input.BadLine { line: 1, .. }
+  expect Calendar.parse("{first}{ending}2027-02-26 Closed") fails BadLine { line: 1, .. }
 }
 
 test "a comment may have numbers, and a line may end in any whitespace" {

@@ -2,7 +2,7 @@
 
 import csv
 import time { Date }
-import ./input { BadLine }
+import ./input/mistakes { BadLine }
 
 pub fn day(text: Str) -> Date { Date.parse(text) else panic("a test has a wrong date") }
 

@@ -9,7 +9,7 @@ import ./accounts
 import ./audit { audit }
 import ./bank { Calendar, Shift }
 import ./compare { compare, every_date }
-import ./input { BadLine }
+import ./input/mistakes { BadLine }
 import ./ledger { ledger }
 import ./report { Refusal, Report }
 import ./rewrite { rewrite }

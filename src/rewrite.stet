@@ -1,7 +1,8 @@
 // Rewrites the old routine's digits as declared terms.
 
 import ./bank { Shift }
-import ./input { Mistake }
+import ./input/csv_rows { each_row }
+import ./input/mistakes { Mistake }
 import ./input/repeats { note_once }
 import ./input/values
 import ./old_routine { OldCode, OldDay }
@@ -12,7 +13,7 @@ import ./terms { Terms }
 // Reads a CSV file of suppliers and their codes. Suppliers with the same code share their terms.
 pub fn rewrite(text: Str, shift: Shift) -> List<Terms> {
   var by_code = Map<OldCode, Terms>(), supplier_lines = Map<Text, Int>()
-  input.each_row(text, ["supplier", "code"], (_, line, cells) => {
+  each_row(text, ["supplier", "code"], (_, line, cells) => {
     supplier = values.name(cells[0])
     note_once(edit supplier_lines, supplier, line)
     code = steps.parse_old_code(cells[1])

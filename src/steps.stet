@@ -2,7 +2,7 @@
 
 import unicode
 import ./bank { Shift }
-import ./input { Mistake }
+import ./input/mistakes { Mistake }
 import ./input/values
 import ./old_routine { OldCode }
 import ./periods { Closing, DayOfMonth, month_end }

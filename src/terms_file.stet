@@ -1,7 +1,8 @@
 // A terms file has any number of sets of terms. Each is a `terms` line, followed by its steps.
 
 import ./bank { Shift }
-import ./input { BadLine, Mistake }
+import ./input/lines { each_line }
+import ./input/mistakes { BadLine, Mistake }
 import ./input/repeats { note_once }
 import ./old_routine { OldCode }
 import ./periods { Closing }
@@ -23,7 +24,7 @@ type Draft {
 // No two sets of terms have the same name, and no supplier is under two of them.
 pub fn parse(text: Str) -> List<Terms> {
   var drafts = List<Draft>(), terms_lines = Map<Text, Int>(), supplier_lines = Map<Text, Int>()
-  input.each_line(text, (line, words) => {
+  each_line(text, (line, words) => {
     step = Step.parse(words)
     if step is :supplier(name) { note_once(edit supplier_lines, name, line) }
     if step is :begin(name) {

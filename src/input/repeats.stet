@@ -1,7 +1,7 @@
 // Refuses a name or an invoice number that a file has already given.
 
 import unicode
-import ../input { Mistake }
+import ./mistakes { Mistake }
 
 // Notes the line that a name is on, and fails if an earlier line had it.
 pub fn note_once(edit lines: Map<Text, Int>, given: Str, line: Int) {

@@ -2,7 +2,7 @@
 
 import time { Date }
 import unicode
-import ../input { Mistake }
+import ./mistakes { Mistake }
 
 pub fn date(text: Str) -> Date {
   Date.parse(text) else fail Mistake { message: "\"{text}\" isn't a date like 2027-01-31" }

@@ -1,39 +1,10 @@
-// What the readers of the input files have in common.
+// Reads a CSV file a row at a time, as the invoices and the codes are read.
 
 import csv
 import unicode
-
-pub data BadLine { line: Int, message: Text }
-
-// What's wrong with a line, before the reader has added its number.
-pub data Mistake { message: Text }
-
-// Passes each line to `handle`, with its number, unless it's blank or a comment.
-pub fn each_line(text: Str, handle: fn(Int, Str) fails Mistake) {
-  for index, line in text.lines() {
-    trimmed = unicode.trim(line)
-
-    // An editor may show this as several lines, and all but the first would be lost in a comment
-    // or a name.
-    if trimmed.chars.any(is_odd_line_break) { fail odd_line_break(index + 1) }
-
-    if trimmed.is_empty() or trimmed.starts_with("#") { continue }
-    handle(index + 1, trimmed) catch mistake {
-      fail BadLine { line: index + 1, message: mistake.message }
-    }
-  }
-}
-
-fn is_odd_line_break(char: Char) -> Bool {
-  char is '\r' | '\u{b}' | '\u{c}' | '\u{85}' | '\u{2028}' | '\u{2029}'
-}
-
-fn odd_line_break(line: Int) -> BadLine {
-  BadLine {
-    line,
-    message: "a line has to end in LF or CR LF, and this has another line break in it",
-  }
-}
+import ./lines { is_odd_line_break, odd_line_break }
+import ./mistakes { BadLine, Mistake }
+import ./stray_quotes { check_quotes }
 
 // Passes each row of a CSV file to `handle`: its index in `records(text)`, which only invariants
 // need, its line, and its cells in the order of `columns`. The file may have other columns too.
@@ -79,40 +50,6 @@ fn check_header(names: [Text]) {
   }
 
   check_quotes(names, 1)
-}
-
-// Two stray quote marks in a column, such as ditto marks, make one cell of all that's between them.
-// Unlike a note of several lines, it starts with the rest of its row, and ends with the start of
-// another.
-fn check_quotes(row: [Text], row_line: Int) {
-  var line = row_line
-  for at, written in row {
-    if runs_into_row(written, at, row.size - 1 - at) {
-      fail BadLine {
-        line,
-        message: "a quoted cell runs on into what looks like another row, which would be lost",
-      }
-    }
-
-    line += written.count("\n")
-  }
-}
-
-fn runs_into_row(written: Str, cells_before: Int, cells_after: Int) -> Bool {
-  (first, last) =
-    commas_at_ends(written, char => char == '\n' or is_odd_line_break(char)) else return false
-
-  // A break other than CR or LF needs no quote marks, so it may also be inside one of those rows.
-  first >= cells_after and last >= cells_before
-    or commas_at_ends(written, char => char is '\r' | '\n') == (cells_after, cells_before)
-}
-
-// Counts the commas on a cell's first and last lines, or returns none if it has only one line.
-fn commas_at_ends(written: Str, is_break: fn(Char) -> Bool) -> (Int, Int)? {
-  (first_line, rest) = unicode.split_prefix_where(written, char => not is_break(char))
-  if rest.is_empty() { return none }
-  (_, last_line) = unicode.split_suffix_where(rest, char => not is_break(char))
-  (first_line.count(","), last_line.count(","))
 }
 
 pub type Record = List<List<u8>>
