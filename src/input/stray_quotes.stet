@@ -20,14 +20,28 @@ pub fn check_quotes(row: [Text], row_line: Int) {
   }
 }
 
+// A vertical tab or the like needs no quote marks, so it may end a row or be inside one. The cell
+// is read in both ways.
 fn runs_into_row(written: Str, cells_before: Int, cells_after: Int) -> Bool {
-  (first, last) =
-    commas_at_ends(written, char => char == '\n' or is_odd_line_break(char)) else return false
-
-  // A break other than CR or LF needs no quote marks, so it may also be inside one of those rows.
-  first >= cells_after and last >= cells_before
-    or commas_at_ends(written, char => char is '\r' | '\n') == (cells_after, cells_before)
+  written.chars.any(is_line_break)
+    and (has_rows_at_any_break(written, cells_before, cells_after)
+      or has_rows_at_cr_or_lf(written, cells_before, cells_after))
 }
+
+// More commas than the rows need still count, since a stray-quoted note may have some of its own.
+fn has_rows_at_any_break(written: Str, cells_before: Int, cells_after: Int) -> Bool {
+  commas_at_ends(written, is_line_break) is some((first, last))
+    and first >= cells_after
+    and last >= cells_before
+}
+
+// Here the commas have to be exact. These lines run on through the other breaks, so they gather the
+// commas of a real note's middle lines, and "at least" would refuse such notes.
+fn has_rows_at_cr_or_lf(written: Str, cells_before: Int, cells_after: Int) -> Bool {
+  commas_at_ends(written, char => char is '\r' | '\n') == (cells_after, cells_before)
+}
+
+fn is_line_break(char: Char) -> Bool { char == '\n' or is_odd_line_break(char) }
 
 // Counts the commas on a cell's first and last lines, or returns none if it has only one line.
 fn commas_at_ends(written: Str, is_break: fn(Char) -> Bool) -> (Int, Int)? {
