@@ -14,7 +14,7 @@ const header: List<Text> = [
 const day_columns: List<Text> = ["new_day", "second_part"]
 
 // An invoice that's listed, and why.
-type Row { verdict: read Verdict, reason: Reason }
+type Row { verdict: Verdict, reason: Reason }
 
 pub fn audit(accounts: [Account], calendar: Calendar) -> Report {
   // It checks every account, and prints the rows for those verdicts and no others.
@@ -60,7 +60,7 @@ pub fn audit(accounts: [Account], calendar: Calendar) -> Report {
 
 // `all` has a list for each account. The rows are by terms, in the order that those first appear,
 // and then by reason.
-fn rows_of(all: [List<Verdict>]) -> List<Row> {
+fn rows_of(take all: List<List<Verdict>>) -> List<Row> {
   // An invoice is listed, once, if its day differs or its total is split.
   claim is_permutation(
     result.map(row => row.verdict),
@@ -70,11 +70,11 @@ fn rows_of(all: [List<Verdict>]) -> List<Row> {
   claim every row in result { row.verdict.reason == row.reason }
 
   var rows = List<Row>(), positions = Map<Text, Int>()
-  for verdicts in all {
-    for verdict in verdicts {
+  for verdicts in take all {
+    for verdict in take verdicts {
       reason = verdict.reason else continue
-      rows.push(Row { verdict, reason })
       _ = positions.get_or_insert(verdict.terms_name, positions.size)
+      rows.push(Row { verdict, reason })
     }
   }
 
