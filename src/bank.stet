@@ -122,18 +122,13 @@ pub fn Calendar.pay_day(self, agreed: Date, shift: Shift, closes: Date) -> Date 
   claim if succeeds and closes <= agreed { closes <= result }
 
   // It moves the agreed way if it can, and no further than it has to.
+  claim if succeeds { is_shifted(self, agreed, shift, closes, result) }
+
+  // It can't fail if it's sent back and has a bank day to go to.
   claim if is_sent_back(self, agreed, shift)
       and any date: Date { closes <= date <= agreed and is_bank_day(self, date) } {
-    succeeds and result <= agreed and every date: Date {
-      if result < date <= agreed { not is_bank_day(self, date) }
-    }
-  } else if succeeds {
-    agreed <= result and every date: Date {
-      if agreed <= date < result { not is_bank_day(self, date) }
-    }
+    succeeds
   }
-
-  claim if succeeds { is_shifted(self, agreed, shift, closes, result) }
 
   // A supplier who's to be paid within the month is kept waiting past it only if the bank never
   // opens between the closing and the end of that month.

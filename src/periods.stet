@@ -43,10 +43,6 @@ pub fn period_of(closings: Closings, invoice_date: Date) -> Period {
     }
   }
 
-  claim if succeeds {
-    closings.has(result.closing) and falls_on(result.closing.day, result.closes)
-  }
-
   claim if succeeds { has_right_step(closings, result) }
 
   claim if fails { invoice_date.year == 9999 and invoice_date.month == 12 }

@@ -80,20 +80,10 @@ pub fn Terms.payments(self, calendar: Calendar, period: Period, total: Int) -> L
     }
   }
 
-  // Only a large total is split. Then both parts are real payments, in the agreed order.
-  claim if succeeds {
-    if @split is some(split) and total > split.above_yen and total * split.percent >= 100 {
-      result.size == 2
-        and result[1].yen == total * split.percent / 100
-        and result[0].yen > 0
-        and result[1].yen > 0
-        and result[0].day.date <= result[1].day.date
-    } else {
-      result.size == if total > 0 { 1 } else { 0 }
-    }
-  }
-
   claim if succeeds { are_agreed_payments(self, calendar, period, total, result) }
+
+  // A second part is never paid before the first.
+  claim if succeeds and result.size == 2 { result[0].day.date <= result[1].day.date }
 
   if total <= 0 { return [] }
 
