@@ -5,7 +5,7 @@ import ./accounts { Account }
 import ./bank { Calendar }
 import ./report { Report, day_cell, is_csv_of, relies_on, shows_bank_days, shows_day }
 import ./uncoded_terms { left_out_terms, uncoded_warning }
-import ./verdicts { Reason, Verdict, check_account, is_check_of }
+import ./verdicts { Reason, Verdict, check_account, is_check_of, is_paid_on_bank_days }
 
 const header: List<Text> = [
   "terms", "cause", "supplier", "invoice", "date", "yen", "old_day", "new_day", "second_part",
@@ -26,14 +26,7 @@ pub fn audit(accounts: [Account], calendar: Calendar) -> Report {
   }
 
   // A missing holiday could hide a wrong day, so every invoice counts toward the warning.
-  claim if succeeds {
-    last rows_of(all) returned _ and every verdicts in all {
-      every verdict in verdicts {
-        (if verdict.new_days.first is some(day) { relies_on(result, day) })
-          and if verdict.new_days.second is some(day) { relies_on(result, day) }
-      }
-    }
-  }
+  claim if succeeds { last rows_of(all) returned _ and relies_on_each(result, all) }
 
   // It warns of each set of terms that it leaves out.
   claim if succeeds {
@@ -46,16 +39,32 @@ pub fn audit(accounts: [Account], calendar: Calendar) -> Report {
   }
 
   checked = accounts.map(account => check_account(account, calendar))
+  prove every at, account in accounts { is_check_of(checked[at], account, calendar) }
+  prove every verdicts in checked {
+    every verdict in verdicts { is_paid_on_bank_days(verdict, calendar) }
+  }
+
   var report = Report { other_warnings: left_out_terms(accounts).map(uncoded_warning) }
-  for verdicts in checked {
+  rely_on_each(edit report, checked)
+  rows = rows_of(checked)
+  prove every row in rows { is_paid_on_bank_days(row.verdict, calendar) }
+  prove every row in rows {
+    if row.cells() returns cells { shows_bank_days(calendar, header, day_columns, cells) }
+  }
+
+  report.add_csv(header, ["terms", "supplier", "invoice"], rows.map(row => row.cells()))
+  report
+}
+
+fn rely_on_each(edit report: Report, all: [List<Verdict>]) {
+  claim relies_on_each(report, all)
+
+  for verdicts in all {
     for verdict in verdicts {
       if verdict.new_days.first is some(day) { report.rely_on(day) }
       if verdict.new_days.second is some(day) { report.rely_on(day) }
     }
   }
-
-  report.add_csv(header, ["terms", "supplier", "invoice"], rows_of(checked).map(row => row.cells()))
-  report
 }
 
 // `all` has a list for each account. The rows are by terms, in the order that those first appear,
@@ -77,6 +86,10 @@ fn rows_of(take all: List<List<Verdict>>) -> List<Row> {
       rows.push(Row { verdict, reason })
     }
   }
+
+  // Without this step, the first claim needs a long search.
+  prove rows.map(row => row.verdict)
+    == (old all).flat_map(verdicts => verdicts.filter(verdict => verdict.reason is not none))
 
   rows.sort_by(
     row => (
@@ -106,4 +119,13 @@ fn Row.cells(self) -> List<Text> {
     day_cell(@verdict.new_days.first),
     day_cell(@verdict.new_days.second),
   ]
+}
+
+spec fn relies_on_each(report: Report, all: [List<Verdict>]) -> Bool {
+  every verdicts in all {
+    every verdict in verdicts {
+      (if verdict.new_days.first is some(day) { relies_on(report, day) })
+        and if verdict.new_days.second is some(day) { relies_on(report, day) }
+    }
+  }
 }

@@ -75,6 +75,12 @@ fn rows_of(account: Account, calendar: Calendar) -> List<Row> {
   statements = account.statements(calendar)
   proof hidden_closings_change_nothing(statements)
   listed = statements.filter(has_row)
+
+  // Without this step, the one below needs a long search.
+  prove every statement in listed {
+    every payment in statement.payments { is_bank_day(calendar, payment.day.date) }
+  }
+
   rows = listed.map(statement => row_for(account.supplier, statement))
   prove every at, row in rows { shows_bank_days(calendar, header, day_columns, row.cells) } by {
     row_shows_bank_days(calendar, row, account.supplier, listed[at])

@@ -41,6 +41,9 @@ pub fn Reason.description(self) -> Text {
 pub fn check_account(account: Account, calendar: Calendar) -> List<Verdict> {
   from account
   claim if succeeds { is_check_of(result, account, calendar) }
+  claim if succeeds {
+    every verdict in result { is_paid_on_bank_days(verdict, calendar) }
+  }
 
   code = account.terms.old_code else return []  // The routine can't be asked without one.
   statements = account.statements(calendar)
@@ -49,6 +52,11 @@ pub fn check_account(account: Account, calendar: Calendar) -> List<Verdict> {
     invariant verdicts.map(verdict => verdict.invoice) + carried_past(statements[..at])
       == statements[..at].flat_map(done => done.invoices)
     invariant every verdict in verdicts { is_verdict_of(verdict, account, statements) }
+    invariant every verdict in verdicts { is_paid_on_bank_days(verdict, calendar) }
+    invariant every verdict in verdicts {
+      was_answered(code, verdict.invoice.date, verdict.old_day)
+    }
+
     invariant every invoice in carried_past(statements[..at]) {
       any own, earlier in statements {
         earlier.invoices.has(invoice) and settling(statements, own) == settling(statements, at)
@@ -56,6 +64,7 @@ pub fn check_account(account: Account, calendar: Calendar) -> List<Verdict> {
     }
 
     if not statement.pays() { continue }
+    prove every payment in statement.payments { is_bank_day(calendar, payment.day.date) }
     verdicts.append(check_carried(account, code, unsettled(statements[..at]), statement.payments))
     verdicts.append(check_statement(account, code, calendar, statement))
   }
@@ -136,16 +145,12 @@ fn verdict_for(
   }
 }
 
-// Whether these are the verdicts for an account. The old days are the routine's own answers, and
-// the new days are bank days.
+// Whether these are the verdicts for an account, with the routine's own answers as their old days.
 pub spec fn is_check_of(verdicts: [Verdict], account: Account, calendar: Calendar) -> Bool {
   if account.terms.old_code is some(code) {
     account.statements(calendar) returns statements
       and is_audit_of(verdicts, account, statements)
-      and every verdict in verdicts {
-        was_answered(code, verdict.invoice.date, verdict.old_day)
-          and is_paid_on_bank_days(verdict, calendar)
-      }
+      and every verdict in verdicts { was_answered(code, verdict.invoice.date, verdict.old_day) }
   } else {
     verdicts.size == 0
   }
@@ -162,7 +167,7 @@ spec fn is_statement_of(account: Account, calendar: Calendar, statement: Stateme
     }
 }
 
-spec fn is_paid_on_bank_days(verdict: Verdict, calendar: Calendar) -> Bool {
+pub spec fn is_paid_on_bank_days(verdict: Verdict, calendar: Calendar) -> Bool {
   (if verdict.new_days.first is some(day) { is_bank_day(calendar, day.date) })
     and if verdict.new_days.second is some(day) { is_bank_day(calendar, day.date) }
 }
