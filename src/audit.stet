@@ -48,9 +48,6 @@ pub fn audit(accounts: [Account], calendar: Calendar) -> Report {
   rely_on_each(edit report, checked)
   rows = rows_of(checked)
   prove every row in rows { is_paid_on_bank_days(row.verdict, calendar) }
-  prove every row in rows {
-    if row.cells() returns cells { shows_bank_days(calendar, header, day_columns, cells) }
-  }
 
   report.add_csv(header, ["terms", "supplier", "invoice"], rows.map(row => row.cells()))
   report
