@@ -1,47 +1,126 @@
 # Closing Days and Due Dates
 
-`duedates` rewrites suppliers' payment terms from the clerks' five-digit codes as readable steps,
-and works out the payments. It also runs the clerks' old C routine (in legacy/), whose months all
-end on the thirtieth, and finds the invoices that it puts in the wrong payment.
+`duedates` works out when a trading house has to pay its suppliers, and finds the invoices that the
+house's old routine pays wrongly.
 
-## Running it
-It needs a C compiler. Build it with `stet build -o tmp/duedates`, and keep the folder
-duedates.foreign beside the program.
+A supplier's terms say when a period of invoices closes and when its total is paid, such as closing
+on the 20th and paying at the end of the next month. The clerks' old C routine, in legacy/, keeps
+those terms as a five-digit code. It ends every month on the thirtieth, and knows no bank holidays.
+`duedates` replaces the codes with readable terms, which can also have several closings, move a
+payment off a holiday, split a large total and let a small one wait.
+
+## From the old codes to a schedule
+Run these commands from the top of the project. They use the files in sample/.
+
+**1. Build the program.** You need Stet and a C compiler. If you move the program, keep the folder
+duedates.foreign beside it.
+
+    stet build -o tmp/duedates
+
+**2. Rewrite the old codes as terms.** Suppliers that have the same code share a set of terms.
 
     tmp/duedates rewrite sample/codes.csv
-    tmp/duedates compare sample/terms.txt --holidays sample/holidays.txt --from 2026 --to 2029
+
+It prints:
+
+    terms Code 20130
+      close on day 20, pay 1 month later at month end
+      on a bank holiday, pay earlier
+      old code 20130
+      supplier Aoki Steel
+      supplier 千葉製紙
+
+    terms Code 30125
+      close at month end, pay 1 month later on day 25
+      on a bank holiday, pay earlier
+      old code 30125
+      supplier Doi Textiles
+
+    terms Code 30120
+      close at month end, pay 1 month later on day 20
+      on a bank holiday, pay earlier
+      old code 30120
+      supplier Endo Foods
+
+**3. Save those terms, and add what the digits couldn't say.** That's been done in sample/terms.txt.
+There the three sets have names, the first splits a total above 1,000,000 yen, the second pays later
+on a holiday, and the third also closes on the 15th. Keep the `old code` lines, since the audit
+needs them.
+
+**4. Audit your invoices.** This lists those that the old routine pays wrongly, by terms and cause.
+
     tmp/duedates audit sample/terms.txt sample/invoices.csv --holidays sample/holidays.txt
+
+It prints:
+
+    terms,cause,supplier,invoice,date,yen,old_day,new_day,second_part
+    Twentieth,due on a day that February doesn't have,Aoki Steel,A-101,2027-01-08,820000,2027-02-30,2027-02-26,2027-04-30
+    Twentieth,due on a day that February doesn't have,Aoki Steel,A-102,2027-01-20,430001,2027-02-30,2027-02-26,2027-04-30
+    Twentieth,due on the 30th of a 31-day month,Aoki Steel,A-103,2027-02-01,96800,2027-03-30,2027-03-31,
+    Month end,due on a bank holiday or a weekend,Doi Textiles,D-34,2027-06-10,64000,2027-07-25,2027-07-26,
+    Month end,dated the 31st and missed the month-end closing,Doi Textiles,D-31,2027-03-31,275000,2027-05-25,2027-04-26,
+    "Twice a month","in a closing that the old code has no room for","Endo Foods","'E-5","2027-04-09","33000","2027-05-20","2027-04-30",""
+
+So the old routine pays A-101 on "February 30", while the terms pay its period's total in two parts,
+on February 26 and April 30. The report is CSV for a spreadsheet, and the ' keeps E-5 from being
+taken for a number.
+
+**5. Make the schedule.** This lists the payments to make, in date order.
+
     tmp/duedates schedule sample/terms.txt sample/invoices.csv --holidays sample/holidays.txt
-    tmp/duedates ledger sample/terms.txt sample/invoices.csv --holidays sample/holidays.txt
 
-| Command | What it prints |
-|-|-|
-| `rewrite` | The old codes as declared terms, ready for you to add what the digits couldn't say. They pay earlier on a holiday, unless you give `--on-holiday later` or `--on-holiday later-within-month`. |
-| `compare` | Where the old routine and the terms differ, over every invoice date of those years, by terms and cause. It shows three runs of dates for each cause, or every one with `--all`. |
-| `audit` | Those of your invoices that the old routine pays wrongly, by terms and cause, as CSV. A carried invoice has the days of the total that settles it, or none if nothing does. |
-| `schedule` | The payments to make under the terms, in date order, as CSV. Each lists all the invoices that it settles, oldest first. |
-| `ledger` | What each closing brings forward, is billed, pays and carries forward, by supplier and date, as CSV. It has a row for each closing that has invoices or pays. |
+It prints:
 
-A part of that comparison:
+    pay_on,supplier,yen,part,agreed_day,closes,period_total,invoices
+    2027-02-26,Aoki Steel,750001,1 of 2,2027-02-28,2027-01-20,1250001,A-101 / A-102
+    2027-03-31,Aoki Steel,96800,1 of 1,2027-03-31,2027-02-20,96800,A-103
+    2027-04-26,Doi Textiles,275000,1 of 1,2027-04-25,2027-03-31,275000,D-31
+    2027-04-30,Aoki Steel,500000,2 of 2,2027-04-30,2027-01-20,1250001,A-101 / A-102
+    2027-04-30,千葉製紙,54000,1 of 1,2027-04-30,2027-03-20,54000,C-7
+    "2027-04-30","Endo Foods","33000","1 of 1","2027-05-05","2027-04-15","33000","'E-5"
+    2027-05-25,Doi Textiles,110000,1 of 1,2027-05-25,2027-04-30,110000,D-32 / D-33
+    2027-07-26,Doi Textiles,64000,1 of 1,2027-07-25,2027-06-30,64000,D-34
 
-    Month end (old code 30125): 445 of 1,461 invoice dates differ
-      ...
+`agreed_day` is the day that the terms name, and `pay_on` is the bank day on which to pay. Before you
+make real payments, use your bank's own list of holidays, and read [Limits](#limits).
+
+## The commands
+- `rewrite` prints the old codes as terms. They pay earlier on a holiday, unless you give
+  `--on-holiday later` or `--on-holiday later-within-month`.
+- `audit` lists the invoices that the old routine pays wrongly. A carried invoice has the days of
+  the total that settles it, or none if nothing does.
+- `schedule` lists the payments. Each has all the invoices that it settles, oldest first.
+- `ledger` takes the same files, and shows what each closing brings forward, is billed, pays and
+  carries forward. It's CSV, by supplier and date, with a row for each closing that has invoices or
+  pays.
+- `compare` needs no invoices. It tries every invoice date of some years, and shows where the old
+  routine and the terms differ, by terms and cause. It prints three runs of dates for each cause, or
+  every run with `--all`.
+
+For example:
+
+    tmp/duedates compare sample/terms.txt --holidays sample/holidays.txt --from 2026 --to 2029
+
+This is a part of what it prints:
+
       dated the 31st and missed the month-end closing: 28 dates
         2026-01-31                old 2026-03-25  new 2026-02-25
         2026-03-31                old 2026-05-25  new 2026-04-27 (moved from 2026-04-25)
-
-Terms with no old code can't be audited. After any holiday warnings, `audit` warns on standard error
-of each such set that has an invoice in the file, in the terms file's order:
-
-    duedates: warning: Twentieth has no old code, so its invoices aren't audited
+        2026-05-31                old 2026-07-25  new 2026-06-25
+        and 25 more runs
 
 `duedates` exits with 0 even if it warns or finds differences, with 1 for a mistake in a file, and
 with 2 for a wrong command line. That includes an option that takes a value and is given twice, even
 with the same value. So if you have several lists of holidays, join them into one file.
 
 ## The files
-All are UTF-8, with lines that end in LF or CR LF, and sample/ has one of each. A **terms** file
-has sets of terms like this:
+All the files are UTF-8, with lines that end in LF or CR LF. In the terms and the holidays, a line
+that starts with # is a comment.
+
+The **codes** are CSV with the columns supplier and code. A code is the closing day, the months until
+payment and the pay day, with 30 for a month end, as in 20 1 30 without the spaces.
+
+The **terms** file has sets of terms like this one, which has every kind of step:
 
     terms Twice a month
       close on day 15, pay the same month at month end
@@ -53,32 +132,20 @@ has sets of terms like this:
       supplier Endo Foods
       supplier 千葉製紙
 
-Each set needs at least one `close` step, and exactly one holiday step (see Bank holidays).
-An invoice goes to the first closing on or after its date, and each supplier has its own totals.
+Each set needs at least one `close` step, and exactly one holiday step. An invoice goes to the first
+closing on or after its date, and each supplier has its own totals. The `above` step splits a total
+that's strictly above its amount, and the odd yen goes with the first part.
 
-- **Holidays:** a date such as 2027-01-01 on each line, which a name may follow. The name can't
-  have a number or a ~, so a range such as `2027-02-24 to 2027-02-26` is refused: give each day a
-  line. A line is one day, whatever its name says, so 年末年始 needs a line for each day. Weekends
-  needn't be listed. Here and in the terms, a line that starts with # is a comment.
-- **Invoices:** CSV with the columns supplier, invoice, date and yen. A return has negative yen.
-  012 and 12 are different invoices, so both are paid. A file needn't end with a line break, so one
-  that was cut short in its last amount isn't noticed.
-- **Codes:** CSV with the columns supplier and code. A code is the closing day, the months until
-  payment and the pay day, with 30 for a month end, as in 20 1 30 without the spaces. A code of four
-  digits is taken to have lost its leading zero, so 2013 closes on the 2nd.
+The **invoices** are CSV with the columns supplier, invoice, date and yen. A return has negative yen.
+Each supplier has to be in the terms, and be spelled as it is there.
+
+The **holidays** file has a date such as 2027-01-01 on each line, which a name may follow. The name
+can't have a number or a ~, so a range such as `2027-02-24 to 2027-02-26` is refused. Give each day
+its own line. Weekends needn't be listed.
 
 A supplier's invoice number is refused if it's repeated, and so is a name in the terms or the codes.
 For that, the dashes U+2010 to U+2015 and U+2212, in any width or form, count as a plain hyphen, so
-Ａ−１ repeats A-1. That's the whole list: A-1, A1 and Aー1 are three invoices. Reports show a number as
-it was written, and an invoice has to spell its supplier as the terms do.
-
-A list of holidays covers only the days from its earliest date through its latest, in whatever order
-its lines come, so listing January 1 and December 31 covers a whole year. If a payment is due on, or
-moved to, a day outside the list or in a year with no holiday, every command but `rewrite`
-warns on standard error. The report and the exit code stay the same. A holiday that's missing inside
-a list isn't noticed.
-
-    duedates: warning: the listed holidays end on 2027-03-22, so only weekends count after that
+Ａ−１ repeats A-1. Reports show a number as it was written.
 
 ## Bank holidays
 A payment that's due on a bank day stays there. The holiday step says where it goes from a listed
@@ -104,15 +171,64 @@ that amount waits: it's carried too. Once it has waited at that many closings in
 pays it, however small. Closings without invoices count, even after the file's last invoice. A
 payment, or a total of zero or less, starts the count again.
 
-A total is paid by the step of the closing that pays it, and a later credit never reduces it. After
-any holiday warnings, `schedule` warns of each supplier whose last total is negative:
+A total is paid by the step of the closing that pays it, and a later credit never reduces it.
+
+## Warnings
+Warnings go to standard error, and change neither the report nor the exit code.
+
+A list of holidays covers only the days from its earliest date through its latest, in whatever order
+its lines come, so listing January 1 and December 31 covers a whole year. Every command but `rewrite`
+warns if a payment is due on, or moved to, a day outside the list or in a year with no holiday:
+
+    duedates: warning: the listed holidays end on 2027-03-22, so only weekends count after that
+
+After any of those, `schedule` warns of each supplier whose last total is negative:
 
     duedates: warning: a credit of 8,000 yen with Aoki is still unused
 
-A run knows only its own file, so an unused credit goes into a new file as a negative invoice.
+Terms with no old code can't be audited. After any holiday warnings, `audit` warns of each such set
+that has an invoice in the file, in the terms file's order:
+
+    duedates: warning: Twentieth has no old code, so its invoices aren't audited
+
+## Limits
+The program gives no warning for any of these.
+
+**A run knows only its own file of invoices.**
+- Put all of a closing period's invoices in one file. Spread over two, a total can miss its split,
+  and its wait is judged on a part. Monthly files meet this when terms close on the 20th.
+- A credit that an earlier run left unused is forgotten, unless you put it in the new file as a
+  negative invoice.
+
+**A damaged file may still be read.**
+- An unquoted 820,000 pays 820 if its row also omits its last cell. Under the header
+  `supplier,invoice,date,yen,note`, the row `Aoki,A-1,2027-01-08,820,000` has 000 as its note.
+- A file needn't end with a line break, so one that was cut short in its last amount isn't noticed.
+- A terms file that's cut short may still be read, as other terms. For example, `pay later within
+  the month` can become `pay later`.
+- A row between stray quote marks, such as ditto marks, is normally refused. It can still be lost if
+  a stray line break also splits it. This file pays 1,000 yen, and A-2 passes for A-1's note:
+
+      supplier,invoice,date,yen,note
+      Aoki,A-1,2027-01-08,1000,"
+      Aoki,A-2,
+      2027-01-09,2000,"
+
+**Numbers and codes are taken as they're written.**
+- 012 and 12 are different invoices, so both are paid. So are A-1, A1 and Aー1, since only the dashes
+  that are listed above count as a hyphen.
+- A code of four digits is taken to have lost its leading zero, so 2013 closes on the 2nd.
+
+**Only the listed dates are holidays.**
+- A holiday that's missing inside the list isn't noticed.
+- A line is one day, whatever its name says, so 年末年始 needs a line for each day.
+
+**A report can be too large.**
+- 2,500 invoices in one payment can make a cell of 35,000 characters, which may be too long for a
+  spreadsheet.
 
 ## What's proved
-These hold for any input that isn't refused.
+Stet proves these rules for any input that isn't refused.
 
 **Reading**
 - Every date that's written like 2027-01-01 in the holidays file counts as a holiday, unless its
@@ -164,31 +280,39 @@ csv library. Those of `compare` end before its text is written. Both the code an
 Stet's unicode library to trim text and to match names.
 
 ## What's checked at run time
-- That no supplier is under two sets of terms. The terms file is refused if one is, and that's
-  checked again as the accounts are opened.
-- That the C routine accepts the code, and has an answer for each date.
+- The terms file is refused if a supplier is under two sets of terms, and that's checked again as
+  the accounts are opened.
+- Each call of the C routine is checked to have accepted the code, and to have an answer for each
+  date.
 
 ## What's only tested
-- Reading the terms file and the codes, and rewriting codes. The proofs start from the terms as
-  they were read.
-- Refusing a repeated name or invoice number, whichever dashes it has.
-- Refusing a line break such as a bare carriage return, and stray quote marks that would join rows.
-  The proofs start from the rows as CSV defines them. Such a row can pass for a note if a stray line
-  break splits it as well.
-- Refusing a holiday's name with a ~, or a number that isn't a whole date. Days that a name gives
-  only in words aren't noticed.
-- That good input isn't refused.
-- main, which reads the command line and refuses a repeated option, opens the files, passes them on,
-  and prints the report and the warnings.
-- What the warnings say, their order, and that there's no needless holiday warning.
-- The column headings of `schedule`, `ledger` and `audit`, and the columns that aren't named above,
-  such as `audit`'s `old_day`, `schedule`'s `closes` and the lists of invoices.
-- The order of `audit`'s rows, and which cause a difference is given.
-- The text of `compare`: its headings, counts and dates, its lines about the split and the wait, and
-  that it has each set of terms, and a run for each date that differs and no other.
-- Marking names and invoice numbers so that a spreadsheet keeps them. No test opens a spreadsheet.
-- The C routine, and turning dates into its numbers and back. It runs in a sandbox, with no files
-  and no network.
+These parts have tests and no proofs, so they're only known to be right on the inputs that were tried.
+
+- Reading the terms file and the codes is tested, and so is rewriting the codes. The proofs start
+  from the terms as they were read.
+- Tests show that good input isn't refused, and that a repeated name or invoice number is, whichever
+  dashes it has.
+- Tests show that a line break such as a bare carriage return is refused, and so are stray quote
+  marks that would join rows. The proofs start from the rows as CSV defines them.
+- Tests show that a holiday's name is refused for a ~, or for a number that isn't a whole date.
+- Tests cover main, which reads the command line and refuses a repeated option, opens the files,
+  passes them on, and prints the report and the warnings.
+- Tests check what the warnings say, their order, and that there's no needless holiday warning.
+- Tests check the column headings of `schedule`, `ledger` and `audit`, and the columns that aren't
+  named above, such as `audit`'s `old_day`, `schedule`'s `closes` and the lists of invoices.
+- Tests check the order of `audit`'s rows, and which cause a difference is given.
+- Tests check the text of `compare`: its headings, counts and dates, its lines about the split and
+  the wait, and that it has each set of terms, and a run for each date that differs and no other.
+- Tests check that names and invoice numbers are marked so that a spreadsheet keeps them. No test
+  opens a spreadsheet.
+- The C routine is tested, and so is turning dates into its numbers and back. It runs in a sandbox,
+  with no files and no network.
 
 The tests compare payments with a model that walks the calendar, `audit` and `compare` with models
 that take one invoice date at a time, and all four reports with Python on 200,000 invoices.
+
+## Changing the program
+Each command has a module of its own name in src/, and src/input/ has what the readers of the files
+share. A module's tests are beside it, and src/scenes/ has tests of whole commands, by subject.
+NOTES.md has the rules that must always hold. To check a change, run `stet prove --thorough`, and
+then `stet test --thorough --scripts`.
