@@ -33,8 +33,8 @@ There are none.
 - In a month that's too short for it, a closing day or a pay day is the month's last day. Two
   closings that then meet make one period.
 - A closing never moves, even if it falls on a holiday.
-- `pay later within the month` gives no warning when it has to leave the agreed month. If the bank is
-  closed for that whole month, the payment moves back into an earlier one, though never past its
+- `pay later within the month` gives no warning when it has to leave the agreed month. If the bank
+  is closed for that whole month, the payment moves back into an earlier one, though never past its
   closing.
 - The next payment lists invoices that added up to zero. Invoices of one date are listed in the
   file's order.
@@ -63,8 +63,8 @@ There are none.
 
 ### Reading the files
 - A mistake stops the command before it prints. So does a closing or a payment after the year 9999,
-  or a total that doesn't fit in 64 bits with what's brought forward. A period's own invoices needn't
-  fit.
+  or a total that doesn't fit in 64 bits with what's brought forward. A period's own invoices
+  needn't fit.
 - Terms or a code that would pay before they close are refused.
 - A holiday's name is refused for a number in any script, kanji included, and for ～ as well as ~.
 - Suppliers, names of terms and invoice numbers are matched without regard to case.
@@ -73,8 +73,8 @@ There are none.
 - A line with a bare carriage return or another line break inside it is refused in the holidays
   and the terms, even if it's a comment. So is such a header in a CSV file.
 - A quoted CSV cell may have several lines, unless its first and last lines have enough commas to
-  be the end of one row and the start of another. Its lines may end in LF, CR, CR LF, a vertical tab,
-  a form feed, U+0085, U+2028 or U+2029.
+  be the end of one row and the start of another. Its lines may end in LF, CR, CR LF, a vertical
+  tab, a form feed, U+0085, U+2028 or U+2029.
 - A cell that reads both as a note and as rows is refused. That includes one whose first and last
   lines, taken by CR and LF alone, have exactly the commas of two rows.
 - Such a refusal names the line where the cell starts, or line 1 in the header. Line numbers count
@@ -82,5 +82,6 @@ There are none.
 
 ### CSV output
 - It's for a spreadsheet: it starts with a byte-order mark, and a cell that could run as a formula
-  gets a ' before it. So does a name or an invoice number that a spreadsheet might take for a number,
-  such as 00123, 3-12 or E-5. Others get none, though a spreadsheet may change MAR12, R9.1.8 or ００７.
+  gets a ' before it. So does a name or an invoice number that a spreadsheet might take for a
+  number, such as 00123, 3-12 or E-5. Others get none, though a spreadsheet may change MAR12, R9.1.8
+  or ００７.

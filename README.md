@@ -81,8 +81,8 @@ It prints:
     2027-05-25,Doi Textiles,110000,1 of 1,2027-05-25,2027-04-30,110000,D-32 / D-33
     2027-07-26,Doi Textiles,64000,1 of 1,2027-07-25,2027-06-30,64000,D-34
 
-`agreed_day` is the day that the terms name, and `pay_on` is the bank day on which to pay. Before you
-make real payments, use your bank's own list of holidays, and read [Limits](#limits).
+`agreed_day` is the day that the terms name, and `pay_on` is the bank day on which to pay. Before
+you make real payments, use your bank's own list of holidays, and read [Limits](#limits).
 
 ## The commands
 - `rewrite` prints the old codes as terms. They pay earlier on a holiday, unless you give
@@ -117,8 +117,8 @@ with the same value. So if you have several lists of holidays, join them into on
 All the files are UTF-8, with lines that end in LF or CR LF. In the terms and the holidays, a line
 that starts with # is a comment.
 
-The **codes** are CSV with the columns supplier and code. A code is the closing day, the months until
-payment and the pay day, with 30 for a month end, as in 20 1 30 without the spaces.
+The **codes** are CSV with the columns supplier and code. A code is the closing day, the months
+until payment and the pay day, with 30 for a month end, as in 20 1 30 without the spaces.
 
 The **terms** file has sets of terms like this one, which has every kind of step:
 
@@ -136,8 +136,8 @@ Each set needs at least one `close` step, and exactly one holiday step. An invoi
 closing on or after its date, and each supplier has its own totals. The `above` step splits a total
 that's strictly above its amount, and the odd yen goes with the first part.
 
-The **invoices** are CSV with the columns supplier, invoice, date and yen. A return has negative yen.
-Each supplier has to be in the terms, and be spelled as it is there.
+The **invoices** are CSV with the columns supplier, invoice, date and yen. A return has negative
+yen. Each supplier has to be in the terms, and be spelled as it is there.
 
 The **holidays** file has a date such as 2027-01-01 on each line, which a name may follow. The name
 can't have a number or a ~, so a range such as `2027-02-24 to 2027-02-26` is refused. Give each day
@@ -177,8 +177,9 @@ A total is paid by the step of the closing that pays it, and a later credit neve
 Warnings go to standard error, and change neither the report nor the exit code.
 
 A list of holidays covers only the days from its earliest date through its latest, in whatever order
-its lines come, so listing January 1 and December 31 covers a whole year. Every command but `rewrite`
-warns if a payment is due on, or moved to, a day outside the list or in a year with no holiday:
+its lines come, so listing January 1 and December 31 covers a whole year. Every command but
+`rewrite` warns if a payment is due on, or moved to, a day outside the list or in a year with no
+holiday:
 
     duedates: warning: the listed holidays end on 2027-03-22, so only weekends count after that
 
@@ -263,8 +264,8 @@ Stet proves these rules for any input that isn't refused.
   and pay days. In each row, brought forward plus billed equals paid plus carried forward, and the
   supplier's next row brings that forward. `paid` is what `schedule` pays for that closing.
 - `audit` leaves out suppliers with no old code. It lists any other invoice, once, exactly when it's
-  never paid, or is paid in two parts, or isn't paid on the old routine's day. The row has its terms,
-  supplier, number, date and yen, and the days on which `schedule` pays it.
+  never paid, or is paid in two parts, or isn't paid on the old routine's day. The row has its
+  terms, supplier, number, date and yen, and the days on which `schedule` pays it.
 - If `audit` leaves an invoice out for want of an old code, it has a warning for that invoice's
   terms. No such warning is needless, or comes twice. The name in it is only tested.
 - None of the three shows a listed holiday or a weekend in `pay_on`, `new_day` or `second_part`.
@@ -286,7 +287,8 @@ Stet's unicode library to trim text and to match names.
   date.
 
 ## What's only tested
-These parts have tests and no proofs, so they're only known to be right on the inputs that were tried.
+These parts have tests and no proofs, so they're only known to be right on the inputs that were
+tried.
 
 - Reading the terms file and the codes is tested, and so is rewriting the codes. The proofs start
   from the terms as they were read.
